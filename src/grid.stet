@@ -1,0 +1,116 @@
+// A lamp's brightness in every direction. Vertical angles run from 0, straight down, to 180, and
+// horizontal angles go around that axis.
+import ./axis { Blend, is_rising }
+import ./symmetry { Symmetry }
+import ./units { Amount, Angle, Brightness }
+
+// The values at one horizontal angle, one for each vertical angle.
+pub type Plane = List<Brightness>
+
+pub type Grid {
+  pub readonly symmetry: Symmetry,
+  pub readonly vertical: List<Angle>,
+  pub readonly horizontal: List<Angle>,
+  pub readonly planes: List<Plane>,
+}
+  claim @vertical.size >= 2 and is_rising(@vertical)
+  claim @horizontal.size >= 1 and is_rising(@horizontal)
+  claim @horizontal[0] == @symmetry.first and @horizontal[@horizontal.size - 1] == @symmetry.last
+  claim @planes.size == @horizontal.size
+  claim every plane in @planes { plane.size == @vertical.size }
+
+// The horizontal angles have to span the range of one of the symmetries.
+pub fn Grid.new(
+  take vertical: List<Angle>,
+  take horizontal: List<Angle>,
+  take planes: List<Plane>,
+) -> Grid {
+  require vertical.size >= 2 and every i in 1..vertical.size { vertical[i - 1] < vertical[i] }
+  require horizontal.size >= 1
+    and every i in 1..horizontal.size { horizontal[i - 1] < horizontal[i] }
+  require planes.size == horizontal.size and every plane in planes { plane.size == vertical.size }
+
+  symmetry = Symmetry.of_range(horizontal[0], horizontal[horizontal.size - 1])
+    else panic("the horizontal angles span a symmetry's range")
+  Grid { symmetry, vertical, horizontal, planes }
+}
+
+// Returns the values in the order that a file lists them.
+pub fn Grid.values(self) -> List<Brightness> {
+  claim result.size == @vertical.size * @horizontal.size
+
+  var values = List<Brightness>()
+  for at, plane in @planes {
+    invariant values.size == @vertical.size * at
+
+    values.extend(plane)
+  }
+
+  values
+}
+
+pub fn Grid.value_count(self) -> Int { @vertical.size * @horizontal.size }
+
+pub fn Grid.peak(self) -> Brightness {
+  @planes.filter_map(plane => plane.max()).max() else panic("a grid has values")
+}
+
+// An interpolated brightness, as the exact fraction `weighted / weight` of a Brightness's units.
+pub data Sample { weighted: i128, weight: Int } where weight > 0
+
+pub fn Sample.exactly(value: Brightness) -> Sample { Sample { weighted: value.units, weight: 1 } }
+
+pub fn Sample.rounded(self) -> Brightness {
+  Amount.units(Int(@weighted.div_round(@weight, :half_even) else panic("the weight isn't 0")))
+}
+
+// Interpolates between four values.
+pub fn Grid.mix(self, horizontal: Blend, vertical: Blend) -> Sample {
+  Sample {
+    weighted: weigh(@planes[horizontal.low], vertical) * horizontal.low_weight
+      + weigh(@planes[horizontal.high], vertical) * horizontal.high_weight,
+    weight: horizontal.total_weight() * vertical.total_weight(),
+  }
+}
+
+fn weigh(plane: [Brightness], blend: Blend) -> i128 {
+  i128(plane[blend.low].units) * blend.low_weight
+    + i128(plane[blend.high].units) * blend.high_weight
+}
+
+// Returns what a renderer sees in a direction, which has to be in the grid's vertical range.
+pub fn Grid.sample(self, horizontal: Angle, vertical: Angle) -> Sample {
+  @mix(@locate_plane(horizontal), axis.locate(@vertical, vertical))
+}
+
+// Finds the listed planes that stand for any horizontal angle.
+pub fn Grid.locate_plane(self, horizontal: Angle) -> Blend {
+  axis.locate(@horizontal, @symmetry.fold(horizontal))
+}
+
+pub fn Grid.plane_at(self, horizontal: Angle) -> Plane {
+  blend = @locate_plane(horizontal)
+  if blend.low == blend.high { return @planes[blend.low] }
+  List.filled_by(@vertical.size, at => @mix(blend, Blend.exactly(at)).rounded())
+}
+
+// Returns the planes in another symmetry's range, whether they're listed or implied. So
+// `:asymmetric` unfolds a grid, and a stronger symmetry folds it by dropping the rest. If an end of
+// the range wasn't measured, its plane is interpolated.
+pub fn Grid.covering(self, symmetry: Symmetry) -> Grid {
+  claim result.symmetry == symmetry and result.vertical == @vertical
+
+  var inner = @horizontal.flat_map(angle => @symmetry.images(angle))
+  inner.retain(angle => symmetry.first < angle < symmetry.last)
+  inner.sort()
+  inner.dedup()
+
+  angles: List<Angle> = if symmetry is :axial {
+    [0]
+  } else {
+    [symmetry.first] + inner + [symmetry.last]
+  }
+
+  planes = angles.map(angle => @plane_at(angle))
+  Grid(@vertical, angles, planes)
+}
