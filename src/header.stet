@@ -19,6 +19,10 @@ pub data Header {
 pub type Count = Int where it >= 1
 pub data Counts { vertical: Count, horizontal: Count }
 
+pub Counts is Shown {
+  fn text(self) -> Text { "{@vertical} vertical x {@horizontal} horizontal angles" }
+}
+
 // These are wide, since a damaged file can declare any counts.
 pub fn Counts.angles(self) -> i128 { i128(@vertical) + @horizontal }
 pub fn Counts.values(self) -> i128 { i128(@vertical) * @horizontal }

@@ -1,0 +1,56 @@
+const angles = "0 45 90\n0 90\n"
+const whole = angles + "900 500 0\n900 600 0"
+
+fn explained(vertical: Count, horizontal: Count, text: Str) -> List<Text> {
+  explain(Counts { vertical, horizontal }, words.split(text.bytes.split('\n').list(), 1))
+}
+
+// Leaves out the two sentences of arithmetic.
+fn clues(vertical: Count, horizontal: Count, text: Str) -> Text {
+  explained(vertical, horizontal, text)[2..].join(" ")
+}
+
+expect explained(3, 2, whole) == []
+
+test "missing values are counted" {
+  expect explained(3, 2, angles + "900 500 0\n900 600") == [
+    "It declares 3 vertical x 2 horizontal angles, which need 6 brightness values.",
+    "With the angles that makes 11 numbers, but it has 10.",
+    "If the counts are right, it has 1 value too few by its end on line 4.",
+  ]
+  expect clues(3, 2, angles + "900 500 0")
+    == "If the counts are right, it has 3 values too few by its end on line 3. That's 1 whole plane."
+}
+
+test "extra values are counted" {
+  expect clues(3, 2, whole + "\n1 2")
+    == "If the counts are right, it has 2 values too many, and overruns on line 5. "
+      + "That's 1 for each horizontal angle."
+}
+
+test "counts that would fit are suggested" {
+  fits = "The data exactly fits 3 vertical x 2 horizontal angles, so"
+  expect clues(4, 2, whole) == "{fits} the vertical count may be wrong."
+  expect clues(3, 5, whole) == "{fits} the horizontal count may be wrong."
+  expect clues(Int.max_value(), Int.max_value(), whole) == "{fits} both counts may be wrong."
+
+  // Swapped counts need just as many numbers.
+  expect explained(2, 3, whole) == ["{fits} the counts may be swapped."]
+}
+
+test "a missing angle is noticed" {
+  expect clues(3, 2, "0 90 0 90 900 500 0 900 600 0")
+    == "It seems to list 2 vertical angles, ending at 90."
+  expect clues(2, 3, "0 90 0 90 100 0 100 0 100 0")
+    == "It seems to list 2 horizontal angles, ending at 90."
+  expect clues(2, 1, "900 500") == "It seems to list no vertical angles."
+  expect clues(3, 2, each("", "0 45", "0 45 90 0"))
+    == "It seems to end before its brightness values begin."
+}
+
+test "every wrong pair of counts leads to the right ones" {
+  (vertical, horizontal) = (each(1..13), each(1..13))
+  if (vertical, horizontal) == (3, 2) { return }
+  expect explained(vertical, horizontal, whole)
+    .any(line => line.contains("fits 3 vertical x 2 horizontal"))
+}
