@@ -35,21 +35,11 @@ pub fn Grid.new(
   Grid { symmetry, vertical, horizontal, planes }
 }
 
-// Returns the values in the order that a file lists them.
-pub fn Grid.values(self) -> List<Brightness> {
-  claim result.size == @vertical.size * @horizontal.size
+pub fn Grid.value_count(self) -> Int {
+  claim result == @planes.sum(plane => plane.size)
 
-  var values = List<Brightness>()
-  for at, plane in @planes {
-    invariant values.size == @vertical.size * at
-
-    values.extend(plane)
-  }
-
-  values
+  @vertical.size * @horizontal.size
 }
-
-pub fn Grid.value_count(self) -> Int { @vertical.size * @horizontal.size }
 
 pub fn Grid.peak(self) -> Brightness {
   @planes.filter_map(plane => plane.max()).max() else panic("a grid has values")

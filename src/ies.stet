@@ -1,0 +1,71 @@
+// Reads and writes whole IES LM-63 files.
+import ./body
+import ./grid { Grid }
+import ./header { Header }
+import ./mismatch
+import ./units { plain }
+import ./words { Invalid }
+
+pub data Fixture { header: Header, grid: Grid }
+
+// Every edition allows a line of numbers to be this long, and ends it with CR LF.
+const line_width = 120
+const newline = "\r\n"
+const type_c = "1"
+
+pub fn read(contents: [u8]) -> Fixture {
+  sections = header.read(contents)
+  grid = body.read(sections.counts, sections.body) catch e {
+    fail Invalid { ..e, details: e.details + mismatch.explain(sections.counts, sections.body) }
+  }
+
+  Fixture { header: sections.header, grid }
+}
+
+pub fn write(fixture: Fixture) -> List<u8> {
+  Fixture { header, grid } = fixture
+  var out = List<u8>()
+  for line in header.keywords { add_line(edit out, line) }
+
+  match header.tilt {
+    :ignored => add_line(edit out, "TILT=NONE")
+    :in_file(name) => add_line(edit out, concat(["TILT=", name]))
+    :included(geometry, angles, factors) => {
+      add_line(edit out, "TILT=INCLUDE")
+      add_line(edit out, geometry)
+      add_line(edit out, "{angles.size}")
+      add_wrapped(edit out, angles)
+      add_wrapped(edit out, factors)
+    }
+  }
+
+  layout: List<Text> = ["{grid.vertical.size}", "{grid.horizontal.size}", type_c]
+  add_wrapped(edit out, header.lamps + layout + header.dimensions)
+  add_wrapped(edit out, header.power)
+  add_wrapped(edit out, grid.vertical.map(angle => plain(angle)))
+  add_wrapped(edit out, grid.horizontal.map(angle => plain(angle)))
+  for plane in grid.planes { add_wrapped(edit out, plane.map(value => plain(value))) }
+
+  out
+}
+
+fn add_line(edit out: List<u8>, line: [u8]) {
+  out.extend(line)
+  out.extend(newline)
+}
+
+fn add_wrapped(edit out: List<u8>, numbers: [Text]) {
+  var line = ""
+  for number in numbers {
+    if line.is_empty() {
+      line.add(number)
+    } else if line.size + 1 + number.size <= line_width {
+      line.add(" {number}")
+    } else {
+      add_line(edit out, line)
+      line = number
+    }
+  }
+
+  add_line(edit out, line)
+}

@@ -1,0 +1,47 @@
+import ./samples { random_grid }
+
+const messy = "IESNA91\nTILT=INCLUDE\n1 2 0 90 1.0 .9 1 1000.0 1 3.0 1 1 2 0 0 0 1 1.00001 9,0.00\n4.5e1 90 0 100.50\n\n  60 0"
+
+test "each list starts a line, and its numbers are plain" {
+  lines = [
+    "IESNA91",
+    "TILT=INCLUDE",
+    "1",
+    "2",
+    "0 90",
+    "1.0 .9",
+    "1 1000.0 1 3 1 1 2 0 0 0",
+    "1 1.00001 9",
+    "0 45 90",
+    "0",
+    "100.5 60 0",
+    "",
+  ]
+  expect write(read(messy)).utf8_lossy() == lines.join("\r\n")
+}
+
+test "a Latin-1 keyword and a tilt file's name come through" {
+  degree_sign: [u8; 1] = [0xb0]
+  contents = concat([
+    "[LUMINAIRE] 24",
+    degree_sign,
+    "\r\nTILT=a b.tlt\r\n1 -1 1 2 1 1 2 0 0 0\r\n1 1 9\r\n0 90\r\n0\r\n5 0\r\n",
+  ])
+  expect write(read(contents)) == contents
+}
+
+test "a written file reads back the same, and has no long line" (seed: u32) {
+  fixture = Fixture { ..read(messy), grid: random_grid(seed) }
+  contents = write(fixture)
+  expect read(contents) == fixture
+  expect contents.utf8_lossy().lines().all(line => line.size <= 120)
+}
+
+test "swapped counts are explained" {
+  expect read("TILT=NONE\n1 -1 1 1 3 1 2 0 0 0 1 1 9\n0 45 90 0 9 5 0") fails Invalid {
+    details: [
+      "The data exactly fits 3 vertical x 1 horizontal angles, so the counts may be swapped.",
+    ],
+    ..,
+  }
+}

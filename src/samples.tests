@@ -1,0 +1,36 @@
+// Generated grids for the tests of several modules.
+import random
+import ./grid { Grid }
+import ./symmetry { Symmetry }
+import ./units { Amount, Angle, Brightness, Degrees }
+
+// The grid has uneven angles. Its values may follow a symmetry that it doesn't declare, may be
+// noisy, and may be dark above some angle.
+pub fn random_grid(seed: Int) -> Grid {
+  var rng = random.new(seed)
+  declared = Symmetry.all[rng.below(5)]
+  hidden = Symmetry.all[rng.below(5)]
+  noise = [1, 1_000_000_000, 10_000_000_000, 300_000_000_000][rng.below(4)]
+  cutoff = Degrees.units(rng.below(250_000_000))
+
+  vertical = random_axis(edit rng, 0, if rng.chance(0.5) { 90 } else { 180 })
+  horizontal = random_axis(edit rng, declared.first, declared.last)
+  planes = horizontal.map(around => vertical.map(up => {
+    smooth = 200_000_000_000 - 1000 * up.units + hidden.fold(around).units * (up.units / 100_000)
+    value: Brightness = if up > cutoff { 0 } else { Amount.units(smooth + rng.below(noise)) }
+    value
+  }))
+
+  Grid(vertical, horizontal, planes)
+}
+
+fn random_axis(edit rng: random.Rng, first: Angle, last: Angle) -> List<Angle> {
+  step = [15_000_000, 22_500_000, 33_333_333][rng.below(3)]
+  share = [0.3, 0.7, 1.0][rng.below(3)]
+  var angles = List<Angle>()
+  for millionths in first.units..last.units by step {
+    if angles.is_empty() or rng.chance(share) { angles.push(Degrees.units(millionths)) }
+  }
+
+  angles + [last]
+}
