@@ -1,0 +1,54 @@
+import math { pi }
+import ./samples { random_grid }
+
+fn lumens_of(grid: Grid) -> F64 {
+  lumens(Fixture { ..ies.read("TILT=NONE\n1 -1 1 2 1 1 2 0 0 0 1 1 9 0 90 0 5 0"), grid })
+}
+
+fn is_close(a: F64, b: F64) -> Bool { (a - b).abs() <= 1e-9 * b.abs() }
+
+fn has_width(grid: Grid, cut: Cut, edge: Edge, degrees: F64) -> Bool {
+  width(grid, cut, edge) is some(found) and is_close(found, degrees)
+}
+
+test "total light matches integrals that were worked by hand" {
+  expect is_close(lumens_of(Grid([0, 180], [0], [[100, 100]])), 400.0 * pi)
+  expect is_close(lumens_of(Grid([90, 180], [0], [[100, 100]])), 200.0 * pi)
+  expect is_close(lumens_of(Grid([0, 90], [0], [[100, 0]])), 200.0 * pi - 400.0)
+  expect is_close(lumens_of(Grid([0, 90], [0, 30, 90], [[0, 0], [60, 60], [60, 60]])), 100.0 * pi)
+}
+
+test "the multiplier applies, and the ballast factor doesn't" {
+  fixture = ies.read("TILT=NONE\n1 -1 2.5 2 1 1 2 0 0 0 0.9 1 9 0 180 0 10 10")
+  expect is_close(lumens(fixture), 100.0 * pi)
+  expect peak_candelas(fixture) == 25.0
+}
+
+test "unfolding doesn't change the total light" (seed: u32) {
+  grid = random_grid(seed)
+  expect is_close(lumens_of(grid.covering(:asymmetric)), lumens_of(grid))
+}
+
+test "an oval beam has two widths" {
+  oval = Grid([0, 20, 40, 90], [0, 90], [[100, 0, 0, 0], [100, 100, 0, 0]])
+  expect has_width(oval, :along, :beam, 20.0) and has_width(oval, :along, :field, 36.0)
+  expect has_width(oval, :across, :beam, 60.0) and has_width(oval, :across, :field, 76.0)
+}
+
+test "a beam may point up, or to one side" {
+  expect has_width(Grid([90, 180], [0], [[0, 100]]), :along, :beam, 90.0)
+
+  washer = Grid([0, 30, 90], [0, 90, 180], [[0, 0, 0], [0, 0, 0], [0, 100, 0]])
+  expect has_width(washer, :along, :beam, 45.0)
+  expect width(washer, :across, :beam) is none
+}
+
+test "an even beam is as wide as its vertical range" {
+  expect has_width(Grid([0, 90], [0], [[5, 5]]), :along, :beam, 180.0)
+  expect has_width(Grid([90, 180], [0], [[5, 5]]), :along, :beam, 180.0)
+  expect has_width(Grid([0, 180], [0], [[5, 5]]), :along, :beam, 360.0)
+}
+
+test "of a lamp that shines down and up, the brighter lobe is measured" {
+  expect has_width(Grid([0, 40, 90, 180], [0], [[100, 0, 0, 90]]), :along, :beam, 40.0)
+}
