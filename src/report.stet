@@ -1,0 +1,43 @@
+// What the commands tell the user.
+import ./grid { Grid }
+import ./ies { Fixture }
+import ./light { Cut, Edge }
+import ./units { plain }
+
+data Row { label: Text, value: Text }
+
+const label_width = 21
+
+pub fn describe(fixture: Fixture) -> Text { format(facts(fixture)) }
+
+fn facts(fixture: Fixture) -> List<Row> {
+  grid = fixture.grid
+  var rows: List<Row> = [
+    Row { label: "symmetry", value: grid.symmetry.description },
+    Row { label: "vertical angles", value: "{grid.vertical.size}" },
+    Row { label: "horizontal angles", value: "{grid.horizontal.size}" },
+    Row { label: "brightness values", value: "{grid.value_count()}" },
+    Row { label: "peak", value: "{light.peak_candelas(fixture).to_fixed(1)} cd" },
+    Row { label: "total light", value: "{light.lumens(fixture).to_fixed(1)} lm" },
+  ]
+  for edge in Edge.all {
+    for cut in Cut.all { rows.push(width_row(grid, cut, edge)) }
+  }
+
+  rows
+}
+
+fn width_row(grid: Grid, cut: Cut, edge: Edge) -> Row {
+  Row {
+    label: "{edge.name} width {plain(cut.front)}-{plain(cut.back)}",
+    value: if light.width(grid, cut, edge) is some(degrees) {
+      "{degrees.to_fixed(1)} deg"
+    } else {
+      "dark"
+    },
+  }
+}
+
+fn format(rows: [Row]) -> Text {
+  rows.map(row => "  {row.label.pad_end(label_width)}{row.value}").join("\n")
+}
