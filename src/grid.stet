@@ -41,6 +41,13 @@ pub fn Grid.value_count(self) -> Int {
   @vertical.size * @horizontal.size
 }
 
+// Returns the values at one vertical angle, one from each plane.
+pub fn Grid.ring(self, row: Size) -> List<Brightness> {
+  require row < @vertical.size
+
+  @planes.map(plane => plane[row])
+}
+
 pub fn Grid.peak(self) -> Brightness {
   @planes.filter_map(plane => plane.max()).max() else panic("a grid has values")
 }
