@@ -1,0 +1,36 @@
+// Chooses the grid to write. The search proposes one, and the proved checks have the last word.
+import ./accuracy { is_symmetric, is_within, stays_close, supports }
+import ./grid { Grid }
+import ./symmetry { Symmetry }
+import ./tolerance { Tolerance }
+import ./trim { trim }
+
+pub type Layout = folded | unfolded
+
+pub fn reduce(original: Grid, layout: Layout, tolerance: Tolerance) -> Grid {
+  claim stays_close(original, result, tolerance)
+  claim is_symmetric(original, result.symmetry, tolerance)
+
+  supported = candidates(original.symmetry, layout)
+    .filter(symmetry => supports(original, symmetry, tolerance))
+
+  // Folding uses up some of the error, so the strongest symmetry doesn't always leave the fewest
+  // values.
+  proposals = supported.map(symmetry => trim(original, symmetry, tolerance))
+  smallest = proposals.min_by(grid => grid.value_count())
+    else panic("the last candidate is always supported")
+  if not (is_within(original, smallest, tolerance)
+      and supports(original, smallest.symmetry, tolerance)) {
+    panic("the reduced grid isn't within the error")
+  }
+
+  smallest
+}
+
+// The strongest comes first, and so wins a tie. The 2002 edition dropped the range from 90 to 270,
+// so it's only offered to a file that already has it.
+fn candidates(declared: Symmetry, layout: Layout) -> List<Symmetry> {
+  if layout is :unfolded { return [:asymmetric] }
+  stronger = Symmetry.all[..Int(declared)].filter(symmetry => symmetry is not :crosswise)
+  stronger + [declared]
+}

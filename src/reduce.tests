@@ -1,0 +1,90 @@
+import ./samples { random_grid }
+import ./tolerance { Percent }
+import ./units { Angle, Brightness }
+
+fn reduced(grid: Grid, error: Percent, layout: Layout = :folded) -> Grid {
+  reduce(grid, layout, Tolerance { error, floor: 0, peak: grid.peak() })
+}
+
+fn circle(values: [Brightness]) -> Grid {
+  Grid([0, 90], [0, 90, 180, 270, 360], values.map(value => [500, value]))
+}
+
+test "a grid is folded as far as the error allows" {
+  grid = circle([100, 110, 102, 111, 100])
+  expect reduced(grid, 0) == grid
+  expect reduced(grid, 1).symmetry == :bilateral
+  expect reduced(grid, 2).symmetry == :quadrant
+  expect reduced(grid, 11) == Grid([0, 90], [0], [[500, 100]])
+}
+
+test "the range from 90 to 270 is kept, but never introduced" {
+  grid = circle([100, 110, 100, 150, 100])
+  expect reduced(grid, 0) == grid
+  expect reduced(grid.covering(:crosswise), 0).symmetry == :crosswise
+}
+
+test "an unfolded grid covers the circle" {
+  full = circle([100, 110, 100, 110, 100])
+  expect reduced(full.covering(:quadrant), 0, :unfolded) == full
+}
+
+test "the extremes of brightness and angle don't overflow" {
+  most: Brightness = 9_223_372_036.854775807
+  grid = Grid([0, 0.000001, 180], [0, 359.999999, 360], List.filled(3, [most, most, most]))
+  expect reduced(grid, each(0, 100), :unfolded).value_count() == 4
+  expect reduced(Grid([0, 45, 90], [0], [[0, 0, 0]]), 1).value_count() == 2
+}
+
+// The model is a plain renderer in floats, which shares no code with the program.
+fn model_line(angles: [Angle], values: [F64], angle: F64) -> F64 {
+  for at in 1..angles.size {
+    (low, high) = (F64(angles[at - 1]), F64(angles[at]))
+    if angle <= high {
+      return values[at - 1] + (values[at] - values[at - 1]) * (angle - low) / (high - low)
+    }
+  }
+
+  values[values.size - 1]
+}
+
+// Returns the horizontal angles that a grid's range says are like this one, or a spread of them.
+fn model_mirrors(grid: Grid, angle: F64) -> List<F64> {
+  last = grid.horizontal[grid.horizontal.size - 1]
+  if last == 0 { return List.filled_by(9, at => F64(at) * 45.0) }
+  if last == 360 { return [angle] }
+  if last == 180 { return [angle, 360.0 - angle] }
+
+  sideways = if angle <= 180.0 { 180.0 - angle } else { 540.0 - angle }
+  if last == 270 { [angle, sideways] } else { [angle, sideways, 360.0 - angle, 360.0 - sideways] }
+}
+
+fn model_brightness(grid: Grid, around: F64, up: F64) -> F64 {
+  (first, last) = (F64(grid.horizontal[0]), F64(grid.horizontal[grid.horizontal.size - 1]))
+  mirrors = model_mirrors(grid, around)
+  listed = mirrors.first_where(angle => first <= angle <= last) else panic("one is in the range")
+  ring = grid.planes.map(plane => model_line(grid.vertical, plane.map(value => F64(value)), up))
+  model_line(grid.horizontal, ring, listed)
+}
+
+test "a plain renderer finds the error kept and the symmetry true" (seed: u32, layout: Layout) {
+  original = random_grid(seed)
+  tolerance = Tolerance { error: each(0, 1, 15), floor: each(0, 2), peak: original.peak() }
+  written = reduce(original, layout, tolerance)
+  if layout is :folded { expect written.value_count() <= original.value_count() }
+
+  for at, plane in original.planes {
+    for row, exact in plane {
+      (value, up) = (F64(exact), F64(original.vertical[row]))
+      allowed =
+        max(value * F64(tolerance.error), F64(tolerance.peak) * F64(tolerance.floor)) / 100.0
+      limit = allowed + 1e-10  // This is for the model's own rounding.
+      for around in model_mirrors(original, F64(original.horizontal[at])) {
+        expect (model_brightness(written, around, up) - value).abs() <= limit
+        for image in model_mirrors(written, around) {
+          expect (model_brightness(original, image, up) - value).abs() <= limit
+        }
+      }
+    }
+  }
+}
