@@ -3,19 +3,34 @@ import cli
 import io
 import printf
 import ./ies
+import ./reduce { reduce }
 import ./report
+import ./tolerance { Percent, Tolerance }
 import ./words { Invalid }
 
 // Checks and shrinks type C IES photometric files. A FILE of - is standard input.
 type Command =
-  | check(files: Files)  // report each file's light and beam, or explain what's wrong with it
+  | check(files: Files)               // report each file's light and beam, or what's wrong
+  | tidy(file: cli.FileOrDash, Tidy)  // write a smaller file, within a chosen error
+
+data Tidy {
+  out: cli.File?,      // where to write, in place of standard output
+  error: Percent = 1,  // how far each value may move, as a percentage of itself
+  floor: Percent = 0,  // also allow any change up to this percentage of the peak
+  unfold: Bool,        // write the full circle, and claim no symmetry
+}
 
 type Files = List<cli.FileOrDash> where it.size > 0
 
 Command is cli.Cli
 
+Tidy is cli.Cli {
+  out as "-o --out", error as "-e --error PERCENT", floor as "--floor PERCENT"
+}
+
 const invalid_file: u8 = 1
 const cannot_start: u8 = 2
+const cannot_write: u8 = 3
 
 data Failure { exit_code: u8, message: Text }
 
@@ -23,6 +38,10 @@ fn main() -> u8 {
   command = cli.read<Command>("iesnorm") catch e { return cli.report(e) }
   match command {
     :check(files) => check_all(files)
+    :tidy(file, options) => {
+      tidy(file, options) catch failure { return complain(failure) }
+      0
+    }
   }
 }
 
@@ -39,6 +58,40 @@ fn check_all(files: [cli.FileOrDash]) -> u8 {
 fn check(file: cli.FileOrDash) {
   fixture = parse(file, read(file))
   Console.print("{name_of(file)}\n{report.describe(fixture)}")
+}
+
+fn tidy(file: cli.FileOrDash, options: Tidy) {
+  out = options.out?.path()
+  if (file.path(), out) is (some(source), some(target)) { refuse_overwrite(source, target) }
+
+  contents = read(file)
+  original = parse(file, contents)
+  tolerance = Tolerance { error: options.error, floor: options.floor, peak: original.grid.peak() }
+  grid = reduce(original.grid, if options.unfold { :unfolded } else { :folded }, tolerance)
+  reduced = ies.Fixture { header: original.header, grid }
+
+  // Reading the bytes back makes the checks on the grid hold for the file itself.
+  written = ies.write(reduced)
+  is_faithful = (ies.read(written) == reduced) catch _ { false }
+  if not is_faithful { panic("the written file doesn't read back the same") }
+
+  io.save_or_print(out, add => add(written)) catch e {
+    fail Failure { exit_code: cannot_write, message: e.unquoted() }
+  }
+
+  summary = report.compare(original, reduced, contents.size, written.size)
+  io.print_error("{name_of(file)}\n{summary}")
+}
+
+// Trimming loses measurements, and a second run in place would add to the first one's error.
+fn refuse_overwrite(source: Path, target: Path) {
+  is_same = io.is_same_file(source, target) catch e {
+    fail Failure { exit_code: cannot_start, message: e.unquoted() }
+  }
+
+  if is_same {
+    fail Failure { exit_code: cannot_start, message: "--out would overwrite the original" }
+  }
 }
 
 fn read(file: cli.FileOrDash) -> List<u8> {

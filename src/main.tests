@@ -1,4 +1,6 @@
-import server/scenarios { CommandResult, run_command }
+import server/scenarios {
+  CommandResult, check_all_or_nothing, check_concurrent, main_host, read_file, run_command,
+}
 
 // A full circle whose quadrants are alike, to within half a percent.
 const oval = """
@@ -59,4 +61,83 @@ test "check explains a bad file, and carries on" with scenarios {
       == CommandResult { exit_code: 2, stderr: "iesnorm: x: no such file or folder\n" }
     expect run_command("check").exit_code == 2
   })
+}
+
+const tidy_oval = """
+  IESNA:LM-63-2002
+  [MANUFAC] Example
+  TILT=NONE
+  1 -1 2 3 2 1 2 0.1 0.1 0
+  1.0 1.0 12
+  0 40 90
+  0 90
+  200 0 0
+  200 200 0
+
+  """.replace("\n", "\r\n")
+
+test "tidy folds and trims, and says what changed" with scenarios {
+  with_tool(() => {
+    run = run_command("tidy oval.ies -o small.ies")
+    expect run.exit_code == 0 and run.stdout == ""
+    expect read_file("small.ies") == tidy_oval
+    expect run.stderr.contains("  brightness values    20 -> 6\n  peak                 400.0 cd\n")
+    expect run.stderr.ends_with("  bytes                {oval.size} -> {tidy_oval.size}\n")
+    expect run_command("tidy -", input: oval).stdout == tidy_oval
+  })
+}
+
+test "the options choose the angles" with scenarios {
+  with_tool(() => {
+    expect angles_from("--error 0.4") == "0 20 40 90 / 0 90 180"
+    expect angles_from("--error 0 --floor 0.24") == "0 20 40 90 / 0 90 180"
+    expect angles_from("--error 0 --floor 0.25") == "0 40 90 / 0 90"
+    expect angles_from("--unfold") == "0 40 90 / 0 90 180 270 360"
+    expect run_command("tidy oval.ies --error {each("-1", "101", "x")}").exit_code == 2
+  })
+}
+
+fn angles_from(options: Str) -> Text {
+  run_command("tidy oval.ies {options}").stdout.lines()[5..7].join(" / ")
+}
+
+test "a refused run changes no file" with scenarios {
+  with_tool(() => {
+    expect run_command("tidy oval.ies -o ./oval.ies")
+      == CommandResult { exit_code: 2, stderr: "iesnorm: --out would overwrite the original\n" }
+    expect run_command("tidy short.ies -o oval.ies")
+      == CommandResult { exit_code: 1, stderr: short_complaint }
+    expect run_command("tidy oval.ies -o nowhere/small.ies").exit_code == 3
+    expect read_file("oval.ies") == oval
+  })
+}
+
+test "whatever fails, the output is the old file or the new one" with scenarios {
+  with_tool(() => check_all_or_nothing("tidy oval.ies -o short.ies"))
+}
+
+test "two runs with one output act as if they took turns" with scenarios {
+  with_tool(() => check_concurrent("tidy oval.ies -o out.ies", "tidy oval.ies --unfold -o out.ies"))
+}
+
+// The file is either refused or tidied, and nothing panics.
+test "damage to any byte is handled" {
+  set_time_limit(120s)
+  for at in 0..oval.size {
+    for byte in "09 .-e\n,".bytes {
+      var contents = copy oval.bytes
+      contents[at] = byte
+      process(contents)
+    }
+
+    process(oval.bytes[..at])
+  }
+}
+
+fn process(contents: [u8]) {
+  original = ies.read(contents) catch _ { return }
+  tolerance = Tolerance { error: 1, floor: 0, peak: original.grid.peak() }
+  reduced = ies.Fixture { ..original, grid: reduce(original.grid, :folded, tolerance) }
+  expect ies.read(ies.write(reduced)) == reduced
+  expect not report.compare(original, reduced, 0, 0).contains("NaN")
 }

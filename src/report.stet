@@ -10,6 +10,16 @@ const label_width = 21
 
 pub fn describe(fixture: Fixture) -> Text { format(facts(fixture)) }
 
+// Shows each fact that changed as "before -> after".
+pub fn compare(before: Fixture, after: Fixture, bytes_before: Size, bytes_after: Size) -> Text {
+  var rows = facts(before) + [Row { label: "bytes", value: "{bytes_before}" }]
+  for at, row in facts(after) + [Row { label: "bytes", value: "{bytes_after}" }] {
+    if row.value != rows[at].value { rows[at].value.add(" -> {row.value}") }
+  }
+
+  format(rows)
+}
+
 fn facts(fixture: Fixture) -> List<Row> {
   grid = fixture.grid
   var rows: List<Row> = [
