@@ -34,6 +34,9 @@ const cannot_write: u8 = 3
 
 data Failure { exit_code: u8, message: Text }
 
+// `stat` identifies the file, even if it came as standard input.
+data Input { contents: List<u8>, stat: io.Stat? }
+
 fn main() -> u8 {
   command = cli.read<Command>("iesnorm") catch e { return cli.report(e) }
   match command {
@@ -56,16 +59,16 @@ fn check_all(files: [cli.FileOrDash]) -> u8 {
 }
 
 fn check(file: cli.FileOrDash) {
-  fixture = parse(file, read(file))
+  fixture = parse(file, read(file).contents)
   Console.print("{name_of(file)}\n{report.describe(fixture)}")
 }
 
 fn tidy(file: cli.FileOrDash, options: Tidy) {
+  input = read(file)
   out = options.out?.path()
-  if (file.path(), out) is (some(source), some(target)) { refuse_overwrite(source, target) }
+  if input.stat is some(stat) and out is some(path) { refuse_overwrite(stat, path) }
 
-  contents = read(file)
-  original = parse(file, contents)
+  original = parse(file, input.contents)
   tolerance = Tolerance { error: options.error, floor: options.floor, peak: original.grid.peak() }
   grid = reduce(original.grid, if options.unfold { :unfolded } else { :folded }, tolerance)
   reduced = ies.Fixture { header: original.header, grid }
@@ -79,25 +82,34 @@ fn tidy(file: cli.FileOrDash, options: Tidy) {
     fail Failure { exit_code: cannot_write, message: e.unquoted() }
   }
 
-  summary = report.compare(original, reduced, contents.size, written.size)
+  summary = report.compare(original, reduced, input.contents.size, written.size)
   io.print_error("{name_of(file)}\n{summary}")
 }
 
 // Trimming loses measurements, and a second run in place would add to the first one's error.
-fn refuse_overwrite(source: Path, target: Path) {
-  is_same = io.is_same_file(source, target) catch e {
-    fail Failure { exit_code: cannot_start, message: e.unquoted() }
+fn refuse_overwrite(original: io.Stat, out: Path) {
+  existing = io.stat(out) catch e {
+    fail Failure { exit_code: cannot_write, message: e.unquoted() }
   }
 
-  if is_same {
+  if existing is some(stat) and stat.is_same_file(original) {
     fail Failure { exit_code: cannot_start, message: "--out would overwrite the original" }
   }
 }
 
-fn read(file: cli.FileOrDash) -> List<u8> {
-  io.reader_or_stdin(file.path()).read_all() catch e {
+fn read(file: cli.FileOrDash) -> Input {
+  read_input(file.path()) catch e {
     fail Failure { exit_code: cannot_start, message: e.unquoted() }
   }
+}
+
+fn read_input(path: Path?) -> Input {
+  if path is some(named) {
+    return Input { contents: io.reader(named).read_all(), stat: io.stat(named) }
+  }
+
+  redirected = io.open_stdin() else return Input { contents: io.read_stdin(), stat: none }
+  Input { contents: redirected.read_all(), stat: redirected.stat() }
 }
 
 fn parse(file: cli.FileOrDash, contents: [u8]) -> ies.Fixture {

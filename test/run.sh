@@ -31,3 +31,20 @@ expect_text err 'no such file or folder'
 
 expect_exit 0 "$PROGRAM" --help
 expect_text out usage
+
+cp "$examples/downlight.ies" original.ies
+expect_exit 0 "$PROGRAM" tidy original.ies --floor 0.01 -o small.ies
+expect_text err '1241 -> 125'
+expect_exit 0 "$PROGRAM" check small.ies
+expect_text out 'the same in each quadrant'
+
+expect_exit 0 "$PROGRAM" tidy - --floor 0.01 < original.ies
+cmp out small.ies
+cat original.ies | expect_exit 0 "$PROGRAM" tidy - --floor 0.01
+cmp out small.ies
+
+# The original is protected under any name.
+ln -s original.ies link.ies
+expect_exit 2 "$PROGRAM" tidy original.ies -o link.ies
+expect_exit 2 "$PROGRAM" tidy - -o original.ies < original.ies
+cmp original.ies "$examples/downlight.ies"
