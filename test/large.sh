@@ -1,0 +1,20 @@
+#!/bin/sh
+# Tidies a file with a value every quarter of a degree, which is far finer than real ones are.
+set -eu
+
+# The lamp is a perfect diffuser of 1000 cd, which gives 1000 pi lumens in a beam of 120 degrees.
+awk 'BEGIN {
+  print "TILT=NONE"
+  print "1 -1 1 721 1441 1 2 0 0 0 1 1 9"
+  for (v = 0; v <= 720; v++) print v / 4
+  for (h = 0; h <= 1440; h++) print h / 4
+  for (h = 0; h <= 1440; h++)
+    for (v = 0; v <= 720; v++) print (v < 360 ? 1000 * cos(v * atan2(0, -1) / 720) : 0)
+}' > large.ies
+
+"$PROGRAM" tidy large.ies -o small.ies 2> summary
+cat summary
+grep -q 'none -> the same all around' summary
+grep -q 'total light  *3141.6 lm' summary
+grep -q 'beam width 0-180  *120.0 deg' summary
+[ "$(wc -c < small.ies)" -lt 300 ]
