@@ -19,3 +19,20 @@
 4. Unless I set a floor, a direction that was dark stays dark.
 5. My keywords, tilt data and lamp figures come through unchanged.
 6. My original is never overwritten, and a run that fails never leaves half a file.
+
+## Other rules
+- Angles are read to 6 decimal places, and values and the multiplier to 9, up to about 9.2 billion.
+  Further digits are rounded, and the error is measured from what was read.
+- Vertical angles may span any range within 0 to 180, but there must be two or more. The lamp is
+  dark outside that range, and both of its ends are always kept.
+- Horizontal angles from 0 that end between 180 and 360 are a full circle. The plane at 0 is
+  repeated at 360, and is counted in the report and written.
+- Types A and B, repeated or falling angles, negative values and text after the values are refused.
+- Of the symmetries that the values support, the one that leaves the fewest values is written. The
+  range from 90 to 270 is only used if the original has it, since the 2002 edition dropped it.
+- Written values are the original's own, never averages. The exception is a plane at the end of a
+  symmetry's range that wasn't measured, which is interpolated.
+- Reported candelas and lumens include the multiplier, but no ballast or tilt factor. A tilt file is
+  never opened or copied.
+- Output lines end with CR LF, and numbers wrap at 120 columns. A byte order mark and blanks at the
+  ends of lines are dropped. So a file with nothing to trim can grow by a few bytes.
