@@ -31,7 +31,8 @@
 - Of the symmetries that the values support, the one that leaves the fewest values is written. The
   range from 90 to 270 is only used if the original has it, since the 2002 edition dropped it.
 - Written values are the original's own, never averages. The exception is a plane at the end of a
-  symmetry's range that wasn't measured, which is interpolated.
+  symmetry's range that wasn't measured, which is interpolated and rounded. If that rounding would
+  exceed the error, the symmetry isn't used.
 - Reported candelas and lumens include the multiplier, but no ballast or tilt factor. A tilt file is
   never opened or copied.
 - Output lines end with CR LF, and numbers wrap at 120 columns. A byte order mark and blanks at the

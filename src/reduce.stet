@@ -16,15 +16,14 @@ pub fn reduce(original: Grid, layout: Layout, tolerance: Tolerance) -> Grid {
 
   // Folding uses up some of the error, so the strongest symmetry doesn't always leave the fewest
   // values.
-  proposals = supported.map(symmetry => trim(original, symmetry, tolerance))
-  smallest = proposals.min_by(grid => grid.value_count())
-    else panic("the last candidate is always supported")
-  if not (is_within(original, smallest, tolerance)
-      and supports(original, smallest.symmetry, tolerance)) {
-    panic("the reduced grid isn't within the error")
-  }
+  var proposals = supported.map(symmetry => trim(original, symmetry, tolerance))
+  proposals.sort_by(grid => grid.value_count())
 
-  smallest
+  // A fold may have to interpolate the plane at the end of its range. Rounding that can exceed the
+  // error, even though the values support the symmetry.
+  proposals.first_where(grid => {
+    is_within(original, grid, tolerance) and supports(original, grid.symmetry, tolerance)
+  }) else panic("the last candidate is always within the error")
 }
 
 // The strongest comes first, and so wins a tie. The 2002 edition dropped the range from 90 to 270,

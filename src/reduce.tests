@@ -1,4 +1,4 @@
-import ./samples { random_grid }
+import ./samples { coarse_grid, random_grid }
 import ./tolerance { Percent }
 import ./units { Angle, Brightness }
 
@@ -36,6 +36,16 @@ test "the extremes of brightness and angle don't overflow" {
   expect reduced(Grid([0, 45, 90], [0], [[0, 0, 0]]), 1).value_count() == 2
 }
 
+// The 100 at 200 degrees is exactly 1% from its mirror image, at 160. A fold would move that image
+// a little further, since the plane at 180 has to be interpolated, and is rounded up.
+test "a fold is passed over if rounding would take it past the error" {
+  values: List<Brightness> = [50, 100.9, 101.1, 100, 100.9, 50]
+  grid = Grid([0, 90], [0, 130, 190, 200, 230, 360], values.map(value => [500, value]))
+  expect supports(grid, :bilateral, Tolerance { error: 1, floor: 0, peak: 500 })
+  expect reduced(grid, 1).horizontal == [0, 130, 230, 360]
+  expect reduced(grid, 1.0001).symmetry == :bilateral
+}
+
 // The model is a plain renderer in floats, which shares no code with the program.
 fn model_line(angles: [Angle], values: [F64], angle: F64) -> F64 {
   for at in 1..angles.size {
@@ -70,6 +80,20 @@ fn model_brightness(grid: Grid, around: F64, up: F64) -> F64 {
 test "a plain renderer finds the error kept and the symmetry true" (seed: u32, layout: Layout) {
   original = random_grid(seed)
   tolerance = Tolerance { error: each(0, 1, 15), floor: each(0, 2), peak: original.peak() }
+  expect_faithful(original, layout, tolerance)
+}
+
+test "it finds the same where rounding matters" (seed: u32, layout: Layout) {
+  for variant in 0..40 {
+    original = coarse_grid(Int(seed) * 40 + variant)
+    floors: List<Percent> = [0, 50, 70, 90]
+    for floor in floors {
+      expect_faithful(original, layout, Tolerance { error: 50, floor, peak: original.peak() })
+    }
+  }
+}
+
+fn expect_faithful(original: Grid, layout: Layout, tolerance: Tolerance) {
   written = reduce(original, layout, tolerance)
   if layout is :folded { expect written.value_count() <= original.value_count() }
 
@@ -78,7 +102,9 @@ test "a plain renderer finds the error kept and the symmetry true" (seed: u32, l
       (value, up) = (F64(exact), F64(original.vertical[row]))
       allowed =
         max(value * F64(tolerance.error), F64(tolerance.peak) * F64(tolerance.floor)) / 100.0
-      limit = allowed + 1e-10  // This is for the model's own rounding.
+
+      // This is for the model's own rounding.
+      limit = allowed + min(1e-10, F64(tolerance.peak) * 1e-12)
       for around in model_mirrors(original, F64(original.horizontal[at])) {
         expect (model_brightness(written, around, up) - value).abs() <= limit
         for image in model_mirrors(written, around) {

@@ -24,6 +24,30 @@ pub fn random_grid(seed: Int) -> Grid {
   Grid(vertical, horizontal, planes)
 }
 
+// The values are a few of the smallest units, so that they often tie and rounding matters. The
+// vertical range is any, and the lamp may be dark.
+pub fn coarse_grid(seed: Int) -> Grid {
+  var rng = random.new(seed)
+  declared = Symmetry.all[rng.below(5)]
+  levels = [2, 4, 11, 21][rng.below(4)]
+  lowest: List<Angle> = [0, 0, 10, 90]
+  highest: List<Angle> = [100, 180]
+
+  vertical = sparse_axis(edit rng, lowest[rng.below(4)], highest[rng.below(2)])
+  horizontal = sparse_axis(edit rng, declared.first, declared.last)
+  planes = horizontal.map(_ => vertical.map(_ => {
+    value: Brightness = Amount.units(rng.below(levels))
+    value
+  }))
+
+  Grid(vertical, horizontal, planes)
+}
+
+fn sparse_axis(edit rng: random.Rng, first: Angle, last: Angle) -> List<Angle> {
+  random_axis(edit rng, first, last)
+    .filter(angle => angle == first or angle == last or rng.chance(0.4))
+}
+
 fn random_axis(edit rng: random.Rng, first: Angle, last: Angle) -> List<Angle> {
   step = [15_000_000, 22_500_000, 33_333_333][rng.below(3)]
   share = [0.3, 0.7, 1.0][rng.below(3)]
