@@ -1,8 +1,9 @@
-// Estimates for people to read. Nothing that's written to a file depends on these floats.
+// Estimates for people to read. Nothing that's written to a file depends on them.
 import math { tau }
+import ./axis { Blend }
 import ./ies { Fixture }
 import ./grid { Grid }
-import ./units { Angle, Brightness }
+import ./units { Angle, Brightness, Degrees }
 
 pub fn peak_candelas(fixture: Fixture) -> F64 {
   F64(fixture.grid.peak()) * F64(fixture.header.multiplier)
@@ -49,51 +50,64 @@ pub table Cut | front: Angle | back: Angle {
   across      | 90           | 270
 }
 
-// Where a width is measured, as a share of the cut's peak.
-pub table Edge | share: F64 {
-  beam         | 0.5
-  field        | 0.1
+// A width is measured where the brightness falls below the cut's peak over this divisor.
+pub table Edge | divisor: Int {
+  beam         | 2
+  field        | 10
 }
 
-// Returns the width in degrees of the cut's brightest lobe, or none if the cut is dark.
-pub fn width(grid: Grid, cut: Cut, edge: Edge) -> F64? {
+// Returns the width of the cut's brightest lobe, or none if the cut is dark. A width can jump when
+// a value passes the edge, so values are compared exactly, and not as floats.
+pub fn width(grid: Grid, cut: Cut, edge: Edge) -> Degrees? {
   points = outline(grid, cut)
   peak_at = points.find_max_by(point => point.value) else panic("a cut has points")
-  threshold = points[peak_at].value * edge.share
-  if threshold == 0.0 { return none }
+  peak = points[peak_at].value
+  if peak == 0 { return none }
 
   // Going once around from the peak, the lobe ends at the first dim point and resumes after the
   // last.
   lap = points[peak_at..]
-    + points[..peak_at + 1].map(point => Point { ..point, angle: point.angle + 360.0 })
-  first = lap.find_where(point => point.value < threshold) else return 360.0
-  last = lap.find_last_where(point => point.value < threshold) else panic("there's a dim point")
-  360.0 - (
-    crossing(lap[last], lap[last + 1], threshold) - crossing(lap[first - 1], lap[first], threshold)
+    + points[..peak_at + 1].map(point => Point { ..point, angle: point.angle + 360 })
+  first = lap.find_where(point => point.value * edge.divisor < peak) else return 360
+  last = lap.find_last_where(point => point.value * edge.divisor < peak)
+    else panic("there's a dim point")
+  360 - (
+    crossing(lap[last + 1], lap[last], peak, edge)
+      - crossing(lap[first - 1], lap[first], peak, edge)
   )
 }
 
-data Point { angle: F64, value: F64 }
+// The values of one outline are in proportion to the brightness, with nothing rounded.
+data Point { angle: Degrees, value: i128 }
 
 // Goes up the front plane from 0 to 180 degrees, and down the back one from 180 to 360.
 fn outline(grid: Grid, cut: Cut) -> List<Point> {
-  back = side(grid, cut.back).reversed()
-  side(grid, cut.front) + back.map(point => Point { ..point, angle: 360.0 - point.angle })
+  (front, back) = (grid.locate_plane(cut.front), grid.locate_plane(cut.back))
+
+  // Multiplying each side by the other's weight gives them a common denominator.
+  up = side(grid, front, back.total_weight())
+  down = side(grid, back, front.total_weight()).reversed()
+  up + down.map(point => Point { ..point, angle: 360 - point.angle })
 }
 
 // Outside its vertical range, a lamp is dark.
-fn side(grid: Grid, horizontal: Angle) -> List<Point> {
+fn side(grid: Grid, plane: Blend, factor: Int) -> List<Point> {
   (lowest, highest) = (grid.vertical[0], grid.vertical[grid.vertical.size - 1])
   var points = List<Point>()
-  if lowest > 0 { points.push(Point { angle: F64(lowest), value: 0.0 }) }
-  for at, value in grid.plane_at(horizontal) {
-    points.push(Point { angle: F64(grid.vertical[at]), value: F64(value) })
+  if lowest > 0 { points.push(Point { angle: lowest, value: 0 }) }
+  for row, angle in grid.vertical {
+    points.push(Point { angle, value: grid.mix(plane, Blend.exactly(row)).weighted * factor })
   }
 
-  if highest < 180 { points.push(Point { angle: F64(highest), value: 0.0 }) }
+  if highest < 180 { points.push(Point { angle: highest, value: 0 }) }
   points
 }
 
-fn crossing(start: Point, end: Point, value: F64) -> F64 {
-  start.angle + (end.angle - start.angle) * (value - start.value) / (end.value - start.value)
+// Returns where the line between two points meets the edge, to a millionth of a degree.
+fn crossing(bright: Point, dim: Point, peak: i128, edge: Edge) -> Degrees {
+  above_edge = bright.value * edge.divisor - peak
+  fall = (bright.value - dim.value) * edge.divisor
+  offset = i128((dim.angle - bright.angle).units).mul_div(above_edge, fall, :floor)
+    else panic("the values differ")
+  bright.angle + Degrees.units(Int(offset))
 }

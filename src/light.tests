@@ -1,5 +1,5 @@
 import math { pi }
-import ./samples { random_grid }
+import ./samples { coarse_grid, random_grid }
 
 fn lumens_of(grid: Grid) -> F64 {
   lumens(Fixture { ..ies.read("TILT=NONE\n1 -1 1 2 1 1 2 0 0 0 1 1 9 0 90 0 5 0"), grid })
@@ -7,8 +7,8 @@ fn lumens_of(grid: Grid) -> F64 {
 
 fn is_close(a: F64, b: F64) -> Bool { (a - b).abs() <= 1e-9 * b.abs() }
 
-fn has_width(grid: Grid, cut: Cut, edge: Edge, degrees: F64) -> Bool {
-  width(grid, cut, edge) is some(found) and is_close(found, degrees)
+fn has_width(grid: Grid, cut: Cut, edge: Edge, degrees: Degrees) -> Bool {
+  width(grid, cut, edge) == degrees
 }
 
 test "total light matches integrals that were worked by hand" {
@@ -51,4 +51,43 @@ test "an even beam is as wide as its vertical range" {
 
 test "of a lamp that shines down and up, the brighter lobe is measured" {
   expect has_width(Grid([0, 40, 90, 180], [0], [[100, 0, 0, 90]]), :along, :beam, 40.0)
+}
+
+test "a value that's exactly at the edge is inside the lobe" {
+  plane: List<Brightness> = each([30, 3, 3, 0], [3, 0.3, 0.3, 0])
+  expect has_width(Grid([0, 20, 60, 90], [0], [plane]), :along, :field, 120)
+}
+
+test "so is an interpolated value, which is a third here, beside a peak of ten thirds" {
+  grid = Grid([0, 20, 60, 90], [0, 135, 180], [[10, 1, 1, 0], [0, 0, 0, 0], [0, 0, 0, 0]])
+  expect has_width(grid, :across, :field, 120)
+}
+
+test "of two lobes that tie, the one that comes first is measured" {
+  expect has_width(Grid([0, 40, 90, 180], [0], [[100, 0, 0, 100]]), :along, :beam, 40)
+}
+
+test "the brightest lamp with the fewest planes has a width" {
+  most: Brightness = 9_223_372_036.854775807
+  expect has_width(Grid([0, 180], [0, 360], [[most, 0], [most, 0]]), :across, :field, 324)
+}
+
+fn scaled(grid: Grid, factor: Size) -> Grid {
+  Grid(
+    grid.vertical,
+    grid.horizontal,
+    grid.planes.map(plane => plane.map(value => Brightness(value * factor))),
+  )
+}
+
+test "scaling a lamp scales its light, and leaves its widths alone" (seed: u32) {
+  for grid in [random_grid(seed), coarse_grid(seed)] {
+    for factor in [3, 10, 1_000_003] {
+      brighter = scaled(grid, factor)
+      expect is_close(lumens_of(brighter), lumens_of(grid) * F64(factor))
+      for cut in Cut.all {
+        for edge in Edge.all { expect width(brighter, cut, edge) == width(grid, cut, edge) }
+      }
+    }
+  }
 }

@@ -41,7 +41,7 @@ fn width_row(grid: Grid, cut: Cut, edge: Edge) -> Row {
   Row {
     label: "{edge.name} width {plain(cut.front)}-{plain(cut.back)}",
     value: if light.width(grid, cut, edge) is some(degrees) {
-      "{degrees.to_fixed(1)} deg"
+      "{F64(degrees).to_fixed(1)} deg"
     } else {
       "dark"
     },
