@@ -1,4 +1,5 @@
 import math { pi }
+import ./renderer { model_brightness, model_line }
 import ./samples { coarse_grid, random_grid }
 
 fn lumens_of(grid: Grid) -> F64 {
@@ -90,4 +91,63 @@ test "scaling a lamp scales its light, and leaves its widths alone" (seed: u32) 
       }
     }
   }
+}
+
+data Reading { angle: F64, value: F64 }
+
+// Reads the model at each listed angle and every tenth of a degree, from 0 to 180.
+fn readings(grid: Grid, around: Angle) -> List<Reading> {
+  listed = grid.vertical.map(angle => F64(angle))
+  plane = listed.map(up => model_brightness(grid, F64(around), up))
+  (listed + List.filled_by(1801, tenths => F64(tenths) / 10.0)).sorted().map(angle => {
+    is_lit = listed[0] <= angle <= listed[listed.size - 1]
+    Reading { angle, value: if is_lit { model_line(grid.vertical, plane, angle) } else { 0.0 } }
+  })
+}
+
+// Walks each way from the peak for as long as it's bright. Floats that nearly tie count as equal.
+fn walked_width(circle: [Reading], share: F64) -> F64? {
+  peak = (try circle.map(reading => reading.value).max()) * (1.0 - 1e-12)
+  start = try circle.find_where(reading => reading.value > peak)
+  if circle.all(reading => reading.value >= peak * share) { return 360.0 }
+
+  var total = 0.0
+  for step in [1, -1] {
+    var at = start
+    while circle[(at + step).floor_mod(circle.size)].value >= peak * share { at += step }
+    end = circle[at.floor_mod(circle.size)].angle + 360.0 * F64(at.floor_div(circle.size))
+    total += (end - circle[start].angle).abs()
+  }
+
+  total
+}
+
+test "a walk around the lamp finds the same widths, to within a step at each end" (seed: u32) {
+  grid = if each(true, false) { random_grid(seed) } else { coarse_grid(seed) }
+  for cut in Cut.all {
+    back = readings(grid, cut.front + 180).reversed()
+    circle = readings(grid, cut.front)
+      + back.map(reading => Reading { ..reading, angle: 360.0 - reading.angle })
+    for (edge, share) in [(Edge.beam, 0.5), (Edge.field, 0.1)] {
+      found = width(grid, cut, edge)
+      match walked_width(circle, share) {
+        some(walked) => expect found is some(degrees) and -1e-5 <= F64(degrees) - walked <= 0.20001
+        none => expect found is none
+      }
+    }
+  }
+}
+
+test "adding up small patches of the sphere gives the same total light" (seed: u32) {
+  grid = random_grid(seed)
+  var total = 0.0
+  for around in 0..360 {
+    plane = grid.vertical.map(up => model_brightness(grid, F64(around) + 0.5, F64(up)))
+    for degree in 0..grid.vertical[grid.vertical.size - 1].to_int(:down) {
+      up = F64(degree) + 0.5
+      total += model_line(grid.vertical, plane, up) * up.to_radians().sin() * (pi / 180.0).powi(2)
+    }
+  }
+
+  expect (lumens_of(grid) - total).abs() <= 0.003 * total
 }
