@@ -49,6 +49,13 @@ pub fn Grid.ring(self, row: Size) -> List<Brightness> {
 }
 
 pub fn Grid.peak(self) -> Brightness {
+  claim any plane in @planes { plane.has(result) }
+  claim every plane in @planes {
+    every value in plane { value <= result }
+  }
+
+  claim never panics
+
   @planes.filter_map(plane => plane.max()).max() else panic("a grid has values")
 }
 
