@@ -1,4 +1,5 @@
 // The two checks that a reduced grid has to pass. They know nothing of how it was found.
+import ./axis { covers, have_same_ends }
 import ./grid { Grid, Sample }
 import ./symmetry { Symmetry, are_alike }
 import ./tolerance { Tolerance }
@@ -13,7 +14,7 @@ pub spec fn plane_is_close(
   tolerance: Tolerance,
 ) -> Bool {
   0 <= at < original.planes.size and every row in 0..original.vertical.size {
-    every angle in angles {
+    covers(other.vertical, original.vertical[row]) and every angle in angles {
       tolerance.allows(original.planes[at][row], other.sample(angle, original.vertical[row]))
     }
   }
@@ -27,8 +28,10 @@ fn matches_plane(
   tolerance: Tolerance,
 ) -> Bool {
   require at < original.planes.size
+  proved require have_same_ends(original.vertical, other.vertical)
   claim result == plane_is_close(original, at, other, angles, tolerance)
 
+  proof axis.rises_throughout(original.vertical)
   for row, vertical in original.vertical {
     value = original.planes[at][row]
     if not angles.all(angle => tolerance.allows(value, other.sample(angle, vertical))) {
@@ -40,8 +43,9 @@ fn matches_plane(
 }
 
 // At every angle that the original lists, and at its mirror images, `reduced` is close to it.
+// They have the same vertical range, and so are dark in the same directions outside it.
 pub spec fn stays_close(original: Grid, reduced: Grid, tolerance: Tolerance) -> Bool {
-  every at, listed in original.horizontal {
+  have_same_ends(original.vertical, reduced.vertical) and every at, listed in original.horizontal {
     plane_is_close(original, at, reduced, original.symmetry.images(listed), tolerance)
   }
 }
@@ -49,6 +53,7 @@ pub spec fn stays_close(original: Grid, reduced: Grid, tolerance: Tolerance) -> 
 pub fn is_within(original: Grid, reduced: Grid, tolerance: Tolerance) -> Bool {
   claim result == stays_close(original, reduced, tolerance)
 
+  if not have_same_ends(original.vertical, reduced.vertical) { return false }
   for at, listed in original.horizontal {
     angles = original.symmetry.images(listed)
     if not matches_plane(original, at, reduced, angles, tolerance) { return false }

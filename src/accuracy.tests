@@ -43,3 +43,9 @@ test "a bright plane whose mirror image wasn't measured isn't mirrored" {
   expect not supports(around([0, 90, 180, 360], [5, 50, 5, 5]), :bilateral, within(10))
   expect not supports(around([0, 180, 270, 360], [5, 5, 50, 5]), :bilateral, within(10))
 }
+
+test "a grid with another vertical range isn't close" {
+  original = Grid([10, 90], [0], [[5, 5]])
+  other: List<Angle> = each([0, 90], [20, 90], [10, 80], [10, 180])
+  expect not is_within(original, Grid(other, [0], [[5, 5]]), within(1))
+}

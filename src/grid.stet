@@ -1,6 +1,7 @@
 // A lamp's brightness in every direction. Vertical angles run from 0, straight down, to 180, and
 // horizontal angles go around that axis.
-import ./axis { Blend, is_rising }
+import ./axis { Blend, Span, is_rising }
+import ./bilinear
 import ./symmetry { Symmetry }
 import ./units { Amount, Angle, Brightness }
 
@@ -68,8 +69,21 @@ pub fn Sample.rounded(self) -> Brightness {
   Amount.units(Int(@weighted.div_round(@weight, :half_even) else panic("the weight isn't 0")))
 }
 
-// Interpolates between four values.
+// Interpolates between four values. `bilinear.mix_is_bilinear` says exactly what it gives.
 pub fn Grid.mix(self, horizontal: Blend, vertical: Blend) -> Sample {
+  require horizontal.low < @horizontal.size and horizontal.high < @horizontal.size
+  require vertical.low < @vertical.size and vertical.high < @vertical.size
+  claim never panics
+
+  // Interpolating never makes light or loses it: the result is within the range of the four.
+  spec near = @planes[horizontal.low]
+  spec far = @planes[horizontal.high]
+  spec dimmest =
+    min(min(near[vertical.low], near[vertical.high]), min(far[vertical.low], far[vertical.high]))
+  spec brightest =
+    max(max(near[vertical.low], near[vertical.high]), max(far[vertical.low], far[vertical.high]))
+  claim dimmest.units * result.weight <= result.weighted <= brightest.units * result.weight
+
   Sample {
     weighted: weigh(@planes[horizontal.low], vertical) * horizontal.low_weight
       + weigh(@planes[horizontal.high], vertical) * horizontal.high_weight,
@@ -84,6 +98,20 @@ fn weigh(plane: [Brightness], blend: Blend) -> i128 {
 
 // Returns what a renderer sees in a direction, which has to be in the grid's vertical range.
 pub fn Grid.sample(self, horizontal: Angle, vertical: Angle) -> Sample {
+  require @vertical[0] <= vertical <= @vertical[@vertical.size - 1]
+  claim never panics
+  claim bilinear.is_seen(self, @symmetry.fold(horizontal), vertical, result)
+
+  // In a direction that was measured, it's the measurement.
+  claim every at, listed in @horizontal {
+    every row, up in @vertical {
+      if listed == @symmetry.fold(horizontal) and up == vertical {
+        result == Sample.exactly(@planes[at][row])
+      }
+    }
+  }
+
+  proof bilinear.neighbors_give_what_is_seen(self, @symmetry.fold(horizontal), vertical)
   @mix(@locate_plane(horizontal), axis.locate(@vertical, vertical))
 }
 

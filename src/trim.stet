@@ -1,5 +1,5 @@
 // Searches for angles that interpolation can stand in for.
-import ./axis { Blend }
+import ./axis { Span }
 import ./grid { Grid }
 import ./symmetry { Symmetry }
 import ./tolerance { Tolerance }
@@ -14,9 +14,6 @@ type Search { original: read Grid, folded: Grid, targets: List<Target> }
 
 // Positions on the folded grid's axes.
 data Kept { vertical: List<Size>, horizontal: List<Size> }
-
-// Two positions on an axis, with nothing kept between them.
-data Span { low: Size, high: Size }
 
 // Puts the grid in a symmetry that it supports, and removes angles until no one more can go.
 pub fn trim(original: Grid, symmetry: Symmetry, tolerance: Tolerance) -> Grid {
@@ -115,10 +112,6 @@ fn Search.cell_fits(self, sector: Span, band: Span, tolerance: Tolerance) -> Boo
   }
 
   true
-}
-
-fn Span.blend(self, angles: [Angle], angle: Angle) -> Blend {
-  if @low == @high { Blend.exactly(@low) } else { Blend.between(angles, @low, @high, angle) }
 }
 
 fn select(grid: Grid, kept: Kept) -> Grid {
