@@ -26,6 +26,22 @@ test "a circle that stops short of 360 is closed" {
     == Grid([90, 180], [0, 120, 240, 360], [[1, 2], [3, 4], [5, 6], [1, 2]])
 }
 
+// The claims share this rule with the code.
+test is_horizontal_range {
+  0, 0          => true
+  0, 90         => true
+  0, 179.999999 => false
+  0, 180        => true
+  0, 180.000001 => true
+  0, 360        => true
+  0.000001, 270 => false
+  90, 90        => false
+  90, 270       => true
+  90, 360       => false
+}
+
+expect not is_open_circle(0, each(180, 360))
+
 test "wrong angles and values are named" {
   expect refusal(1, 1, "0 0 5") == "a beam needs at least two vertical angles"
   expect refusal(2, 1, "-90 90 0 5 5")

@@ -30,6 +30,7 @@ pub fn Grid.new(
   require horizontal.size >= 1
     and every i in 1..horizontal.size { horizontal[i - 1] < horizontal[i] }
   require planes.size == horizontal.size and every plane in planes { plane.size == vertical.size }
+  claim result.vertical == vertical and result.horizontal == horizontal and result.planes == planes
 
   symmetry = Symmetry.of_range(horizontal[0], horizontal[horizontal.size - 1])
     else panic("the horizontal angles span a symmetry's range")
