@@ -5,6 +5,8 @@ import ./symmetry { Symmetry, are_alike }
 import ./tolerance { Tolerance }
 import ./units { Angle, Brightness }
 
+part proofs/accuracy
+
 // Says whether `other`, at each horizontal angle, is close to the original's plane number `at`.
 pub spec fn plane_is_close(
   original: Grid,

@@ -67,6 +67,8 @@ pub data Sample { weighted: i128, weight: Int } where weight > 0
 pub fn Sample.exactly(value: Brightness) -> Sample { Sample { weighted: value.units, weight: 1 } }
 
 pub fn Sample.rounded(self) -> Brightness {
+  claim -@weight <= 2 * (result.units * @weight - @weighted) <= @weight
+
   Amount.units(Int(@weighted.div_round(@weight, :half_even) else panic("the weight isn't 0")))
 }
 
@@ -122,6 +124,12 @@ pub fn Grid.locate_plane(self, horizontal: Angle) -> Blend {
 }
 
 pub fn Grid.plane_at(self, horizontal: Angle) -> Plane {
+  claim never panics
+  claim result.size == @vertical.size
+  claim every at, listed in @horizontal {
+    if listed == @symmetry.fold(horizontal) { result == @planes[at] }
+  }
+
   blend = @locate_plane(horizontal)
   if blend.low == blend.high { return @planes[blend.low] }
   List.filled_by(@vertical.size, at => @mix(blend, Blend.exactly(at)).rounded())
@@ -132,18 +140,49 @@ pub fn Grid.plane_at(self, horizontal: Angle) -> Plane {
 // the range wasn't measured, its plane is interpolated.
 pub fn Grid.covering(self, symmetry: Symmetry) -> Grid {
   claim result.symmetry == symmetry and result.vertical == @vertical
+  claim never panics
+  claim @lists_images(result.horizontal, symmetry)
+  claim every at, angle in result.horizontal { result.planes[at] == @plane_at(angle) }
 
+  angles = @angles_in(symmetry)
+  planes = angles.map(angle => @plane_at(angle))
+  Grid(@vertical, angles, planes)
+}
+
+// The angles include each listed one and each mirror image that's in the symmetry's range.
+pub spec fn Grid.lists_images(self, angles: [Angle], symmetry: Symmetry) -> Bool {
+  every listed in @horizontal {
+    every image in @symmetry.images(listed) {
+      if symmetry.first <= image <= symmetry.last { angles.has(image) }
+    }
+  }
+}
+
+fn Grid.angles_in(self, symmetry: Symmetry) -> List<Angle> {
+  claim never panics
+  claim result.first() == symmetry.first and result.last() == symmetry.last and is_rising(result)
+  claim @lists_images(result, symmetry)
+
+  if symmetry is :axial { return [0] }
+
+  proof axis.is_short(@horizontal)
   var inner = @horizontal.flat_map(angle => @symmetry.images(angle))
+  spec images = inner
+  prove @lists_images(images, :asymmetric)
   inner.retain(angle => symmetry.first < angle < symmetry.last)
   inner.sort()
   inner.dedup()
-
-  angles: List<Angle> = if symmetry is :axial {
-    [0]
-  } else {
-    [symmetry.first] + inner + [symmetry.last]
+  prove every image in images {
+    if symmetry.first < image < symmetry.last { inner.has(image) }
   }
 
-  planes = angles.map(angle => @plane_at(angle))
-  Grid(@vertical, angles, planes)
+  spec between = inner
+  angles: List<Angle> = [symmetry.first] + inner + [symmetry.last]
+  prove every at, angle in between { angles[at + 1] == angle }
+  prove angles[0] == symmetry.first and angles[angles.size - 1] == symmetry.last
+  prove every image in images {
+    if symmetry.first <= image <= symmetry.last { angles.has(image) }
+  }
+
+  angles
 }

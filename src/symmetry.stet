@@ -47,7 +47,7 @@ pub fn Symmetry.fold(self, angle: Angle) -> Angle {
 // Returns the angle and its mirror images, perhaps with repeats. Axial symmetry has endless images,
 // so for that it returns just the angle.
 pub fn Symmetry.images(self, angle: Angle) -> List<Angle> {
-  claim result.has(angle)
+  claim result.has(angle) and result.size <= 4
   claim every image in result { are_alike(self, angle, image) }
   claim if self is not :axial {
     every other: Angle {
@@ -63,4 +63,8 @@ pub fn Symmetry.images(self, angle: Angle) -> List<Angle> {
     :crosswise if listed == 180 => [0, 180, 360]
     :crosswise => [listed, if listed < 180 { 180 - listed } else { 540 - listed }]
   }
+}
+
+pub proof fn alike_angles_fold_together(symmetry: Symmetry, a: Angle, b: Angle) {
+  claim are_alike(symmetry, a, b) == (symmetry.fold(a) == symmetry.fold(b))
 }

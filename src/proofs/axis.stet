@@ -7,3 +7,11 @@ pub proof fn rises_throughout(angles: [Angle]) {
     }
   }
 }
+
+// An axis has at most one angle for each millionth of a degree, so no list made from it overflows.
+pub proof fn is_short(angles: [Angle]) {
+  require is_rising(angles)
+  claim angles.size <= 360_000_001
+
+  prove every at in 0..angles.size { at <= angles[at].units }
+}
