@@ -1,5 +1,5 @@
 // Searches for angles that interpolation can stand in for.
-import ./axis { Span }
+import ./axis { Span, is_rising }
 import ./grid { Grid }
 import ./symmetry { Symmetry }
 import ./tolerance { Tolerance }
@@ -11,12 +11,43 @@ data Target { angle: Angle, plane: Size }
 // Each removal is judged against the original, so the errors of folding and of trimming the two
 // axes can't add up to more than the tolerance.
 type Search { original: read Grid, folded: Grid, targets: List<Target> }
+  claim @folded.vertical == @original.vertical
+  claim every target in @targets { target.plane < @original.planes.size }
+  claim are_in_order(@targets)
 
 // Positions on the folded grid's axes.
 data Kept { vertical: List<Size>, horizontal: List<Size> }
 
+spec fn Kept.selects_from(self, grid: Grid) -> Bool {
+  is_selection(@vertical, grid.vertical.size) and is_selection(@horizontal, grid.horizontal.size)
+}
+
+// The positions rise from one end of an axis to the other.
+spec fn is_selection(positions: [Size], size: Int) -> Bool {
+  positions.size > 0
+    and positions[0] == 0
+    and positions[positions.size - 1] == size - 1
+    and rise(positions)
+}
+
+spec fn rise(positions: [Size]) -> Bool {
+  every j in 0..positions.size {
+    every i in 0..j { positions[i] < positions[j] }
+  }
+}
+
+spec fn are_in_order(targets: [Target]) -> Bool {
+  every j in 0..targets.size {
+    every i in 0..j { targets[i].angle <= targets[j].angle }
+  }
+}
+
 // Puts the grid in a symmetry that it supports, and removes angles until no one more can go.
 pub fn trim(original: Grid, symmetry: Symmetry, tolerance: Tolerance) -> Grid {
+  claim result.symmetry == symmetry
+  claim never panics
+  claim terminates
+
   search = Search {
     original,
     folded: original.covering(symmetry),
@@ -31,6 +62,9 @@ pub fn trim(original: Grid, symmetry: Symmetry, tolerance: Tolerance) -> Grid {
   // A stricter first round stops one axis from using up the whole error.
   kept = search.thin_both(kept, halved(tolerance))
   loop {
+    invariant kept.selects_from(search.folded)
+    decreases kept.vertical.size + kept.horizontal.size
+
     fewer = search.thin_both(kept, tolerance)
     if fewer == kept { return select(search.folded, kept) }
     kept = fewer
@@ -45,11 +79,19 @@ fn halved(tolerance: Tolerance) -> Tolerance {
   }
 }
 
-// The result is sorted by angle.
 fn find_targets(original: Grid, symmetry: Symmetry) -> List<Target> {
+  claim every target in result { target.plane < original.planes.size }
+  claim are_in_order(result)
+  claim never panics
+
+  proof axis.is_short(original.horizontal)
   var targets = List<Target>()
   for plane, listed in original.horizontal {
-    for image in original.symmetry.images(listed) {
+    invariant targets.size <= 4 * plane
+
+    for at, image in original.symmetry.images(listed) {
+      invariant targets.size <= 4 * plane + at
+
       targets.push(Target { angle: symmetry.fold(image), plane })
     }
   }
@@ -60,6 +102,12 @@ fn find_targets(original: Grid, symmetry: Symmetry) -> List<Target> {
 }
 
 fn Search.thin_both(self, kept: Kept, tolerance: Tolerance) -> Kept {
+  proved require kept.selects_from(@folded)
+  claim result.selects_from(@folded)
+  claim result == kept
+    or result.vertical.size + result.horizontal.size < kept.vertical.size + kept.horizontal.size
+  claim never panics
+
   sectors = spans(kept.horizontal)
   vertical = thin(kept.vertical, band => sectors.all(sector => @cell_fits(sector, band, tolerance)))
   bands = spans(vertical)
@@ -76,14 +124,27 @@ fn spans(kept: [Size]) -> List<Span> {
 // Keeps both ends, and stretches each span for as long as it fits. The step doubles, since growing
 // a long span by one position at a time would take quadratic time.
 fn thin(positions: [Size], fits: fn(Span) -> Bool) -> List<Size> {
+  proved require positions.size > 0 and rise(positions)
+  claim result.first() == positions.first() and result.last() == positions.last() and rise(result)
+  claim result == positions or result.size < positions.size
+  claim terminates
+
   last = positions.size - 1
   var kept: List<Size> = [positions[0]], end = 0
   while end < last {
+    invariant 0 <= end <= last and rise(kept)
+    invariant kept.first() == positions[0] and kept.last() == positions[end]
+    invariant kept == positions[..end + 1] or kept.size <= end
+
+    spec start = end
     low = positions[end]
     end += 1
 
     var step = 1
     while step > 0 and end < last {
+      invariant start < end <= last and 0 <= step and (end == last or step <= end)
+      decreases (last - end, step)
+
       next = min(end + step, last)
       if fits(Span { low, high: positions[next] }) {
         end = next
@@ -101,6 +162,12 @@ fn thin(positions: [Size], fits: fn(Span) -> Bool) -> List<Size> {
 
 // Says whether a cell's four corners reproduce all the original values in it and on its edges.
 fn Search.cell_fits(self, sector: Span, band: Span, tolerance: Tolerance) -> Bool {
+  require sector.low <= sector.high < @folded.horizontal.size
+  require band.low <= band.high < @folded.vertical.size
+  claim never panics
+
+  proof axis.rises_throughout(@folded.horizontal)
+  proof axis.rises_throughout(@folded.vertical)
   start = @targets.partition_point(target => target.angle < @folded.horizontal[sector.low])
   for target in @targets[start..] {
     if target.angle > @folded.horizontal[sector.high] { break }
@@ -115,6 +182,12 @@ fn Search.cell_fits(self, sector: Span, band: Span, tolerance: Tolerance) -> Boo
 }
 
 fn select(grid: Grid, kept: Kept) -> Grid {
+  proved require kept.selects_from(grid)
+  claim result.symmetry == grid.symmetry
+  claim never panics
+
+  proof axis.rises_throughout(grid.horizontal)
+  proof axis.rises_throughout(grid.vertical)
   Grid(
     kept.vertical.map(row => grid.vertical[row]),
     kept.horizontal.map(at => grid.horizontal[at]),
