@@ -28,6 +28,7 @@ pub spec fn is_seen(grid: Grid, around: Angle, up: Angle, sample: Sample) -> Boo
 // Follows a straight line along each of the sector's two planes, and then one between those.
 pub spec fn brightness(grid: Grid, sector: Span, band: Span, around: Angle, up: Angle) -> Fraction {
   require sector.holds(grid.horizontal, around) and band.holds(grid.vertical, up)
+  claim result.bottom > 0
 
   (near, far) = (grid.planes[sector.low], grid.planes[sector.high])
   start = line(grid.vertical, band, up, near[band.low].units, near[band.high].units)

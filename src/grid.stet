@@ -62,7 +62,7 @@ pub fn Grid.peak(self) -> Brightness {
 }
 
 // An interpolated brightness, as the exact fraction `weighted / weight` of a Brightness's units.
-pub data Sample { weighted: i128, weight: Int } where weight > 0
+pub data Sample { weighted: i128, weight: Int } where weighted >= 0 and weight > 0
 
 pub fn Sample.exactly(value: Brightness) -> Sample { Sample { weighted: value.units, weight: 1 } }
 

@@ -33,9 +33,19 @@ pub fn Tolerance.allows(self, original: Brightness, sample: Sample) -> Bool {
 
   // With no floor, a dark direction gets no light at all.
   claim if result and @floor == 0 and original == 0 { sample.weighted == 0 }
+  claim never panics
 
   difference = sample.weighted - i128(original.units) * sample.weight
   difference.abs() <= i128(@allowance(original).units) * sample.weight
+}
+
+pub spec fn Tolerance.is_at_most(self, limit: Tolerance) -> Bool {
+  @error <= limit.error and @floor <= limit.floor and @peak == limit.peak
+}
+
+pub proof fn stricter_allows_less(strict: Tolerance, loose: Tolerance, value: Brightness) {
+  require strict.is_at_most(loose)
+  claim strict.allowance(value) <= loose.allowance(value)
 }
 
 test "the error is a share of each value, and its limit is allowed" {

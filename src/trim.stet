@@ -1,9 +1,13 @@
 // Searches for angles that interpolation can stand in for.
-import ./axis { Span, is_rising }
-import ./grid { Grid }
+import ./accuracy { plane_is_close, stays_close }
+import ./axis { Span, covers, is_rising }
+import ./bilinear { Fraction }
+import ./grid { Grid, Sample }
 import ./symmetry { Symmetry }
-import ./tolerance { Tolerance }
-import ./units { Angle }
+import ./tolerance { Tolerance, stricter_allows_less }
+import ./units { Angle, Brightness }
+
+part proofs/trim
 
 // A plane of the original, and a horizontal angle at which the folded grid has to reproduce it.
 data Target { angle: Angle, plane: Size }
@@ -14,6 +18,7 @@ type Search { original: read Grid, folded: Grid, targets: List<Target> }
   claim @folded.vertical == @original.vertical
   claim every target in @targets { target.plane < @original.planes.size }
   claim are_in_order(@targets)
+  claim are_targets_of(@targets, @original, @folded.symmetry)
 
 // Positions on the folded grid's axes.
 data Kept { vertical: List<Size>, horizontal: List<Size> }
@@ -45,6 +50,12 @@ spec fn are_in_order(targets: [Target]) -> Bool {
 // Puts the grid in a symmetry that it supports, and removes angles until no one more can go.
 pub fn trim(original: Grid, symmetry: Symmetry, tolerance: Tolerance) -> Grid {
   claim result.symmetry == symmetry
+
+  // Only the fold can exceed the tolerance. Removing angles never does.
+  claim if stays_close(original, original.covering(symmetry), tolerance) {
+    stays_close(original, result, tolerance)
+  }
+
   claim never panics
   claim terminates
 
@@ -59,16 +70,29 @@ pub fn trim(original: Grid, symmetry: Symmetry, tolerance: Tolerance) -> Grid {
     horizontal: List.filled_by(search.folded.horizontal.size, at => at),
   }
 
+  spec starts_close = stays_close(original, search.folded, tolerance)
+  prove if starts_close { search.fits(kept, tolerance) } by {
+    close_grid_fits(search, kept, tolerance)
+  }
+
   // A stricter first round stops one axis from using up the whole error.
   kept = search.thin_both(kept, halved(tolerance))
   loop {
     invariant kept.selects_from(search.folded)
+    invariant if starts_close { search.fits(kept, tolerance) }
     decreases kept.vertical.size + kept.horizontal.size
 
     fewer = search.thin_both(kept, tolerance)
-    if fewer == kept { return select(search.folded, kept) }
+    if fewer == kept { break }
     kept = fewer
   }
+
+  trimmed = select(search.folded, kept)
+  prove if starts_close { stays_close(original, trimmed, tolerance) } by {
+    fitting_grid_is_close(search, kept, trimmed, tolerance)
+  }
+
+  trimmed
 }
 
 fn halved(tolerance: Tolerance) -> Tolerance {
@@ -82,15 +106,26 @@ fn halved(tolerance: Tolerance) -> Tolerance {
 fn find_targets(original: Grid, symmetry: Symmetry) -> List<Target> {
   claim every target in result { target.plane < original.planes.size }
   claim are_in_order(result)
+  claim are_targets_of(result, original, symmetry)
   claim never panics
 
   proof axis.is_short(original.horizontal)
   var targets = List<Target>()
   for plane, listed in original.horizontal {
     invariant targets.size <= 4 * plane
+    invariant every target in targets { target.stands_for_an_image(original, symmetry) }
+    invariant every done in 0..plane {
+      has_targets(targets, done, original.symmetry.images(original.horizontal[done]), symmetry)
+    }
 
     for at, image in original.symmetry.images(listed) {
       invariant targets.size <= 4 * plane + at
+      invariant every target in targets { target.stands_for_an_image(original, symmetry) }
+      invariant every done in 0..plane {
+        has_targets(targets, done, original.symmetry.images(original.horizontal[done]), symmetry)
+      }
+
+      invariant has_targets(targets, plane, original.symmetry.images(listed)[..at], symmetry)
 
       targets.push(Target { angle: symmetry.fold(image), plane })
     }
@@ -104,19 +139,36 @@ fn find_targets(original: Grid, symmetry: Symmetry) -> List<Target> {
 fn Search.thin_both(self, kept: Kept, tolerance: Tolerance) -> Kept {
   proved require kept.selects_from(@folded)
   claim result.selects_from(@folded)
+  claim every limit: Tolerance {
+    if tolerance.is_at_most(limit) and @fits(kept, limit) { @fits(result, limit) }
+  }
+
   claim result == kept
     or result.vertical.size + result.horizontal.size < kept.vertical.size + kept.horizontal.size
   claim never panics
+  claim terminates
 
   sectors = spans(kept.horizontal)
   vertical = thin(kept.vertical, band => sectors.all(sector => @cell_fits(sector, band, tolerance)))
   bands = spans(vertical)
   horizontal =
     thin(kept.horizontal, sector => bands.all(band => @cell_fits(sector, band, tolerance)))
+  prove every limit: Tolerance {
+    if tolerance.is_at_most(limit) and @fits(kept, limit) {
+      @fits(Kept { vertical, horizontal }, limit)
+    }
+  } by {
+    looser_limit_holds(self, tolerance, limit)
+    prove @fits(Kept { ..kept, vertical }, limit)
+  }
+
   Kept { vertical, horizontal }
 }
 
 fn spans(kept: [Size]) -> List<Span> {
+  require kept.size > 0
+  claim result.size == span_count(kept) and every at, span in result { span == span_at(kept, at) }
+
   if kept is [only] { return [Span { low: only, high: only }] }
   List.filled_by(kept.size - 1, at => Span { low: kept[at], high: kept[at + 1] })
 }
@@ -127,6 +179,10 @@ fn thin(positions: [Size], fits: fn(Span) -> Bool) -> List<Size> {
   proved require positions.size > 0 and rise(positions)
   claim result.first() == positions.first() and result.last() == positions.last() and rise(result)
   claim result == positions or result.size < positions.size
+  claim every at in 0..span_count(result) {
+    has_span(positions, span_at(result, at)) or fits(span_at(result, at))
+  }
+
   claim terminates
 
   last = positions.size - 1
@@ -135,6 +191,9 @@ fn thin(positions: [Size], fits: fn(Span) -> Bool) -> List<Size> {
     invariant 0 <= end <= last and rise(kept)
     invariant kept.first() == positions[0] and kept.last() == positions[end]
     invariant kept == positions[..end + 1] or kept.size <= end
+    invariant every at in 0..kept.size - 1 {
+      has_span(positions, span_at(kept, at)) or fits(span_at(kept, at))
+    }
 
     spec start = end
     low = positions[end]
@@ -143,6 +202,7 @@ fn thin(positions: [Size], fits: fn(Span) -> Bool) -> List<Size> {
     var step = 1
     while step > 0 and end < last {
       invariant start < end <= last and 0 <= step and (end == last or step <= end)
+      invariant end == start + 1 or fits(Span { low, high: positions[end] })
       decreases (last - end, step)
 
       next = min(end + step, last)
@@ -152,6 +212,10 @@ fn thin(positions: [Size], fits: fn(Span) -> Bool) -> List<Size> {
       } else {
         step /= 2
       }
+    }
+
+    prove if end == start + 1 {
+      span_at(positions, start) == Span { low, high: positions[end] }
     }
 
     kept.push(positions[end])
@@ -164,17 +228,48 @@ fn thin(positions: [Size], fits: fn(Span) -> Bool) -> List<Size> {
 fn Search.cell_fits(self, sector: Span, band: Span, tolerance: Tolerance) -> Bool {
   require sector.low <= sector.high < @folded.horizontal.size
   require band.low <= band.high < @folded.vertical.size
+  claim if result { @reproduces(sector, band, tolerance) }
   claim never panics
 
   proof axis.rises_throughout(@folded.horizontal)
   proof axis.rises_throughout(@folded.vertical)
   start = @targets.partition_point(target => target.angle < @folded.horizontal[sector.low])
-  for target in @targets[start..] {
+  for done, target in @targets[start..] {
+    invariant every earlier in @targets[..start + done] {
+      every row in 0..@folded.vertical.size {
+        @reproduces_value(sector, band, earlier, row, tolerance)
+      }
+    }
+
     if target.angle > @folded.horizontal[sector.high] { break }
     horizontal = sector.blend(@folded.horizontal, target.angle)
-    for row in band.low..=band.high {
-      sample = @folded.mix(horizontal, band.blend(@folded.vertical, @folded.vertical[row]))
-      if not tolerance.allows(@original.planes[target.plane][row], sample) { return false }
+    for row in band.low..band.high + 1 {
+      invariant every earlier in 0..row {
+        @reproduces_value(sector, band, target, earlier, tolerance)
+      }
+
+      vertical = band.blend(@folded.vertical, @folded.vertical[row])
+      value = @original.planes[target.plane][row]
+      sample = @folded.mix(horizontal, vertical)
+      if not tolerance.allows(value, sample) { return false }
+
+      prove @reproduces_value(sector, band, target, row, tolerance) by {
+        bilinear.mix_is_bilinear(
+          @folded,
+          sector,
+          band,
+          target.angle,
+          @folded.vertical[row],
+          horizontal,
+          vertical,
+        )
+        equal_fractions_agree(
+          tolerance,
+          value,
+          bilinear.brightness(@folded, sector, band, target.angle, @folded.vertical[row]),
+          sample,
+        )
+      }
     }
   }
 
@@ -183,7 +278,7 @@ fn Search.cell_fits(self, sector: Span, band: Span, tolerance: Tolerance) -> Boo
 
 fn select(grid: Grid, kept: Kept) -> Grid {
   proved require kept.selects_from(grid)
-  claim result.symmetry == grid.symmetry
+  claim kept.turns(grid, result)
   claim never panics
 
   proof axis.rises_throughout(grid.horizontal)
