@@ -32,6 +32,8 @@ fn matches_plane(
   require at < original.planes.size
   proved require have_same_ends(original.vertical, other.vertical)
   claim result == plane_is_close(original, at, other, angles, tolerance)
+  claim never panics
+  claim terminates
 
   proof axis.rises_throughout(original.vertical)
   for row, vertical in original.vertical {
@@ -54,6 +56,8 @@ pub spec fn stays_close(original: Grid, reduced: Grid, tolerance: Tolerance) -> 
 
 pub fn is_within(original: Grid, reduced: Grid, tolerance: Tolerance) -> Bool {
   claim result == stays_close(original, reduced, tolerance)
+  claim never panics
+  claim terminates
 
   if not have_same_ends(original.vertical, reduced.vertical) { return false }
   for at, listed in original.horizontal {
@@ -76,6 +80,8 @@ pub spec fn is_symmetric(grid: Grid, symmetry: Symmetry, tolerance: Tolerance) -
 
 pub fn supports(grid: Grid, symmetry: Symmetry, tolerance: Tolerance) -> Bool {
   claim result == is_symmetric(grid, symmetry, tolerance)
+  claim never panics
+  claim terminates
 
   // A grid lists nothing that could contradict its own symmetry.
   if symmetry == grid.symmetry or symmetry is :asymmetric { return true }
@@ -91,6 +97,13 @@ pub fn supports(grid: Grid, symmetry: Symmetry, tolerance: Tolerance) -> Bool {
 
 // Unfolds an angle by the declared symmetry, and mirrors the results by the proposed one.
 pub fn combined_images(declared: Symmetry, proposed: Symmetry, listed: Angle) -> List<Angle> {
+  claim every unfolded in declared.images(listed) {
+    every image in proposed.images(unfolded) { result.has(image) }
+  }
+
+  claim never panics
+  claim terminates
+
   declared.images(listed).flat_map(angle => proposed.images(angle))
 }
 

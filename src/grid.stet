@@ -39,7 +39,10 @@ pub fn Grid.new(
 
 pub fn Grid.value_count(self) -> Int {
   claim result == @planes.sum(plane => plane.size)
+  claim never panics
 
+  proof axis.is_short(@vertical)
+  proof axis.is_short(@horizontal)
   @vertical.size * @horizontal.size
 }
 
@@ -141,6 +144,7 @@ pub fn Grid.plane_at(self, horizontal: Angle) -> Plane {
 pub fn Grid.covering(self, symmetry: Symmetry) -> Grid {
   claim result.symmetry == symmetry and result.vertical == @vertical
   claim never panics
+  claim terminates
   claim @lists_images(result.horizontal, symmetry)
   claim every at, angle in result.horizontal { result.planes[at] == @plane_at(angle) }
 
@@ -160,6 +164,7 @@ pub spec fn Grid.lists_images(self, angles: [Angle], symmetry: Symmetry) -> Bool
 
 fn Grid.angles_in(self, symmetry: Symmetry) -> List<Angle> {
   claim never panics
+  claim terminates
   claim result.first() == symmetry.first and result.last() == symmetry.last and is_rising(result)
   claim @lists_images(result, symmetry)
 

@@ -10,6 +10,12 @@ pub type Layout = folded | unfolded
 pub fn reduce(original: Grid, layout: Layout, tolerance: Tolerance) -> Grid {
   claim stays_close(original, result, tolerance)
   claim is_symmetric(original, result.symmetry, tolerance)
+  claim if layout is :unfolded { result.symmetry is :asymmetric }
+  claim if result.symmetry is :crosswise { original.symmetry is :crosswise }
+
+  // Every grid gets an answer.
+  claim never panics
+  claim terminates
 
   supported = candidates(original.symmetry, layout)
     .filter(symmetry => supports(original, symmetry, tolerance))
@@ -17,18 +23,27 @@ pub fn reduce(original: Grid, layout: Layout, tolerance: Tolerance) -> Grid {
   // Folding uses up some of the error, so the strongest symmetry doesn't always leave the fewest
   // values.
   var proposals = supported.map(symmetry => trim(original, symmetry, tolerance))
+
+  // The last candidate folds nothing away, so its proposal always passes the check below.
+  spec last: Symmetry = if layout is :unfolded { :asymmetric } else { original.symmetry }
+  proof accuracy.unfolding_is_exact(original, last, tolerance)
+  prove supported.has(last)
+  prove any grid in proposals { stays_close(original, grid, tolerance) }
+  prove every grid in proposals { supported.has(grid.symmetry) }
   proposals.sort_by(grid => grid.value_count())
 
   // A fold may have to interpolate the plane at the end of its range. Rounding that can exceed the
   // error, even though the values support the symmetry.
-  proposals.first_where(grid => {
-    is_within(original, grid, tolerance) and supports(original, grid.symmetry, tolerance)
-  }) else panic("the last candidate is always within the error")
+  proposals.first_where(grid => is_within(original, grid, tolerance))
+    else panic("the last candidate is always within the error")
 }
 
 // The strongest comes first, and so wins a tie. The 2002 edition dropped the range from 90 to 270,
 // so it's only offered to a file that already has it.
 fn candidates(declared: Symmetry, layout: Layout) -> List<Symmetry> {
+  claim if layout is :unfolded { result == [:asymmetric] } else { result.has(declared) }
+  claim if result.has(:crosswise) { declared is :crosswise }
+
   if layout is :unfolded { return [:asymmetric] }
   stronger = Symmetry.all[..Int(declared)].filter(symmetry => symmetry is not :crosswise)
   stronger + [declared]
