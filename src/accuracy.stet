@@ -49,6 +49,8 @@ fn matches_plane(
 // At every angle that the original lists, and at its mirror images, `reduced` is close to it.
 // They have the same vertical range, and so are dark in the same directions outside it.
 pub spec fn stays_close(original: Grid, reduced: Grid, tolerance: Tolerance) -> Bool {
+  if loses_roundness(original, reduced) { return false }
+
   have_same_ends(original.vertical, reduced.vertical) and every at, listed in original.horizontal {
     plane_is_close(original, at, reduced, original.symmetry.images(listed), tolerance)
   }
@@ -60,12 +62,19 @@ pub fn is_within(original: Grid, reduced: Grid, tolerance: Tolerance) -> Bool {
   claim terminates
 
   if not have_same_ends(original.vertical, reduced.vertical) { return false }
+  if loses_roundness(original, reduced) { return false }
   for at, listed in original.horizontal {
     angles = original.symmetry.images(listed)
     if not matches_plane(original, at, reduced, angles, tolerance) { return false }
   }
 
   true
+}
+
+// A single plane stands for endless angles, so checking one of them is only enough if the reduced
+// grid is the same at them all.
+fn loses_roundness(original: Grid, reduced: Grid) -> Bool {
+  original.symmetry is :axial and reduced.planes.any(plane => plane != reduced.planes[0])
 }
 
 // Every value is close to the grid's brightness at each angle that the symmetry says is alike.

@@ -49,3 +49,9 @@ test "a grid with another vertical range isn't close" {
   other: List<Angle> = each([0, 90], [20, 90], [10, 80], [10, 180])
   expect not is_within(original, Grid(other, [0], [[5, 5]]), within(1))
 }
+
+test "an unfolded round lamp has to be right all around, and not just at 0" {
+  original = around([0], [10])
+  expect is_within(original, around([0, 360], [10, 10]), within(1))
+  expect not is_within(original, around([0, 360], [10, 50]), within(1))
+}

@@ -1,6 +1,7 @@
 // Chooses the grid to write. The search proposes one, and the proved checks have the last word.
 import ./accuracy { is_symmetric, is_within, stays_close, supports }
 import ./grid { Grid }
+import ./rules
 import ./symmetry { Symmetry }
 import ./tolerance { Tolerance }
 import ./trim { trim }
@@ -10,6 +11,18 @@ pub type Layout = folded | unfolded
 pub fn reduce(original: Grid, layout: Layout, tolerance: Tolerance) -> Grid {
   claim stays_close(original, result, tolerance)
   claim is_symmetric(original, result.symmetry, tolerance)
+  claim rules.keeps_error(original, result, tolerance) by {
+    rules.closeness_keeps_error(original, result, tolerance)
+  }
+
+  claim rules.has_symmetry(original, result.symmetry, tolerance) by {
+    rules.support_gives_symmetry(original, result.symmetry, tolerance)
+  }
+
+  claim if tolerance.floor == 0 { rules.keeps_dark(original, result) } by {
+    rules.no_floor_keeps_dark(original, result, tolerance)
+  }
+
   claim if layout is :unfolded { result.symmetry is :asymmetric }
   claim if result.symmetry is :crosswise { original.symmetry is :crosswise }
 

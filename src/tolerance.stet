@@ -1,6 +1,9 @@
 // How far a written brightness may be from the original.
+import ./bilinear { Fraction }
 import ./grid { Sample }
 import ./units { Amount, Brightness }
+
+part proofs/tolerance
 
 pub type Percentage = Decimal(4)
 pub type Percent = Percentage where 0 <= it <= 100

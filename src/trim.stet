@@ -4,7 +4,7 @@ import ./axis { Span, covers, is_rising }
 import ./bilinear { Fraction }
 import ./grid { Grid, Sample }
 import ./symmetry { Symmetry }
-import ./tolerance { Tolerance, stricter_allows_less }
+import ./tolerance { Tolerance, admits, equal_fractions_agree, stricter_allows_less }
 import ./units { Angle, Brightness }
 
 part proofs/trim

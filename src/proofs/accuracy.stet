@@ -7,6 +7,13 @@ pub proof fn unfolding_is_exact(original: Grid, target: Symmetry, tolerance: Tol
 
   unfolded = original.covering(target)
   axis.rises_throughout(original.horizontal)
+  prove if original.symmetry is :axial {
+    every at, angle in unfolded.horizontal {
+      original.plane_at(angle) == original.planes[0] and unfolded.planes[at] == original.planes[0]
+    }
+  }
+
+  prove not loses_roundness(original, unfolded)
   prove every at, listed in original.horizontal {
     every image in original.symmetry.images(listed) {
       any position, angle in unfolded.horizontal {

@@ -96,36 +96,6 @@ spec fn Search.reproduces_value(
   )
 }
 
-spec fn admits(tolerance: Tolerance, value: Brightness, seen: Fraction) -> Bool {
-  opaque
-
-  allowance = tolerance.allowance(value).units
-  (value.units - allowance) * seen.bottom <= seen.top <= (value.units + allowance) * seen.bottom
-}
-
-proof fn equal_fractions_agree(
-  tolerance: Tolerance,
-  value: Brightness,
-  seen: Fraction,
-  sample: Sample,
-) {
-  require seen.equals(sample)
-  claim tolerance.allows(value, sample) == admits(tolerance, value, seen)
-
-  allowance = tolerance.allowance(value).units
-  equal_fractions_compare_alike(seen, sample, value.units - allowance)
-  equal_fractions_compare_alike(seen, sample, value.units + allowance)
-}
-
-proof fn equal_fractions_compare_alike(seen: Fraction, sample: Sample, limit: Int) {
-  require seen.equals(sample)
-  claim (limit * seen.bottom <= seen.top) == (limit * sample.weight <= sample.weighted)
-  claim (limit * seen.bottom >= seen.top) == (limit * sample.weight >= sample.weighted)
-
-  scaling_keeps_order(limit * seen.bottom, seen.top, sample.weight)
-  scaling_keeps_order(limit * sample.weight, sample.weighted, seen.bottom)
-}
-
 proof fn looser_limit_holds(search: Search, strict: Tolerance, loose: Tolerance) {
   require strict.is_at_most(loose)
   claim every sector: Span {
@@ -216,6 +186,7 @@ proof fn close_grid_fits(search: Search, kept: Kept, tolerance: Tolerance) {
 proof fn fitting_grid_is_close(search: Search, kept: Kept, selected: Grid, tolerance: Tolerance) {
   require kept.selects_from(search.folded) and kept.turns(search.folded, selected)
   require search.fits(kept, tolerance)
+  require stays_close(search.original, search.folded, tolerance)
   claim stays_close(search.original, selected, tolerance)
 
   original = search.original

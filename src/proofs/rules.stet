@@ -1,0 +1,144 @@
+// Why the checks in accuracy.stet are enough.
+part of rules
+
+pub proof fn closeness_keeps_error(original: Grid, written: Grid, tolerance: Tolerance) {
+  require stays_close(original, written, tolerance)
+  claim keeps_error(original, written, tolerance)
+
+  prove every at, listed in original.horizontal {
+    every angle: Angle {
+      if are_alike(original.symmetry, listed, angle) {
+        shows_plane(written, angle, original, at, tolerance)
+      }
+    }
+  } by {
+    prove plane_is_close(original, at, written, original.symmetry.images(listed), tolerance)
+    if original.symmetry is :axial {
+      prove shows_plane(written, listed, original, at, tolerance)
+      prove every row, up in original.vertical {
+        covers(written.vertical, up)
+          and tolerance.allows(original.planes[at][row], written.sample(angle, up))
+      } by {
+        equal_planes_look_alike(written, listed, angle, up, original.planes[at][row], tolerance)
+      }
+    } else {
+      prove original.symmetry.images(listed).has(angle)
+    }
+  }
+}
+
+proof fn equal_planes_look_alike(
+  grid: Grid,
+  a: Angle,
+  b: Angle,
+  up: Angle,
+  value: Brightness,
+  tolerance: Tolerance,
+) {
+  require covers(grid.vertical, up) and every plane in grid.planes { plane == grid.planes[0] }
+  claim tolerance.allows(value, grid.sample(a, up)) == tolerance.allows(value, grid.sample(b, up))
+
+  (plane, along) = (grid.planes[0], axis.locate(grid.vertical, up))
+  seen = Fraction {
+    top: plane[along.low].units * along.low_weight + plane[along.high].units * along.high_weight,
+    bottom: along.total_weight(),
+  }
+
+  prove every angle: Angle { seen.equals(grid.sample(angle, up)) } by {
+    across = grid.locate_plane(angle)
+    prove grid.planes[across.low] == plane and grid.planes[across.high] == plane
+    prove grid.sample(angle, up).weighted == seen.top * across.total_weight()
+    prove grid.sample(angle, up).weight == seen.bottom * across.total_weight()
+  }
+
+  equal_fractions_agree(tolerance, value, seen, grid.sample(a, up))
+  equal_fractions_agree(tolerance, value, seen, grid.sample(b, up))
+}
+
+pub proof fn no_floor_keeps_dark(original: Grid, written: Grid, tolerance: Tolerance) {
+  require keeps_error(original, written, tolerance)
+  claim if tolerance.floor == 0 { keeps_dark(original, written) }
+}
+
+pub proof fn support_gives_symmetry(grid: Grid, claimed: Symmetry, tolerance: Tolerance) {
+  require is_symmetric(grid, claimed, tolerance)
+  claim has_symmetry(grid, claimed, tolerance)
+
+  prove every at, listed in grid.horizontal {
+    every angle: Angle {
+      every image: Angle {
+        if are_alike(grid.symmetry, listed, angle) and are_alike(claimed, angle, image) {
+          shows_plane(grid, image, grid, at, tolerance)
+        }
+      }
+    }
+  } by {
+    if claimed == grid.symmetry or claimed is :asymmetric or grid.symmetry is :axial {
+      alike_angles_fold_together(grid.symmetry, listed, angle)
+      alike_angles_fold_together(grid.symmetry, angle, image)
+      implied_plane_matches(grid, at, image, tolerance)
+    } else if claimed is :axial {
+      even_rings_match(grid, at, image, tolerance)
+    } else {
+      images = combined_images(grid.symmetry, claimed, listed)
+      prove grid.symmetry.images(listed).has(angle) and claimed.images(angle).has(image)
+      prove images.has(image)
+      prove plane_is_close(grid, at, grid, images, tolerance)
+    }
+  }
+}
+
+proof fn implied_plane_matches(grid: Grid, at: Int, image: Angle, tolerance: Tolerance) {
+  require 0 <= at < grid.horizontal.size
+  require grid.symmetry.fold(image) == grid.symmetry.fold(grid.horizontal[at])
+  claim shows_plane(grid, image, grid, at, tolerance)
+
+  axis.rises_throughout(grid.horizontal)
+  axis.rises_throughout(grid.vertical)
+  prove grid.symmetry.fold(image) == grid.horizontal[at]
+  prove every row, up in grid.vertical {
+    grid.sample(image, up) == Sample.exactly(grid.planes[at][row])
+  }
+}
+
+// Any angle's brightness is between those of two listed planes, and both of those are close.
+proof fn even_rings_match(grid: Grid, at: Int, image: Angle, tolerance: Tolerance) {
+  require 0 <= at < grid.horizontal.size and accuracy.rings_are_even(grid, tolerance)
+  claim shows_plane(grid, image, grid, at, tolerance)
+
+  axis.rises_throughout(grid.vertical)
+  across = grid.locate_plane(image)
+  prove every row, up in grid.vertical {
+    tolerance.allows(grid.planes[at][row], grid.sample(image, up))
+  } by {
+    ring = grid.ring(row)
+    prove accuracy.is_even(ring, tolerance)
+    prove axis.locate(grid.vertical, up) == axis.Blend.exactly(row)
+    prove ring[at] == grid.planes[at][row]
+    prove ring[across.low] == grid.planes[across.low][row]
+      and ring[across.high] == grid.planes[across.high][row]
+    allows_all_between(
+      tolerance,
+      ring[at],
+      ring[across.low],
+      ring[across.high],
+      grid.sample(image, up),
+    )
+  }
+}
+
+proof fn allows_all_between(
+  tolerance: Tolerance,
+  value: Brightness,
+  a: Brightness,
+  b: Brightness,
+  sample: Sample,
+) {
+  require tolerance.allows(value, Sample.exactly(a)) and tolerance.allows(value, Sample.exactly(b))
+  require min(a, b).units * sample.weight <= sample.weighted <= max(a, b).units * sample.weight
+  claim tolerance.allows(value, sample)
+
+  allowance = tolerance.allowance(value).units
+  mul_monotonic(value.units - allowance, min(a, b).units, sample.weight)
+  mul_monotonic(max(a, b).units, value.units + allowance, sample.weight)
+}
