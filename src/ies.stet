@@ -14,6 +14,14 @@ const newline = "\r\n"
 const type_c = "1"
 
 pub fn read(contents: [u8]) -> Fixture {
+  claim succeeds
+    == (header.read(contents) returns parts and body.is_valid(parts.counts, parts.body))
+  claim if succeeds {
+    header.read(contents) returns parts
+      and result.header == parts.header
+      and body.holds_words(result.grid, parts.counts, parts.body)
+  }
+
   sections = header.read(contents)
   grid = body.read(sections.counts, sections.body) catch e {
     fail Invalid { ..e, details: e.details + mismatch.explain(sections.counts, sections.body) }

@@ -5,6 +5,7 @@ import printf
 import ./ies
 import ./reduce { reduce }
 import ./report
+import ./rules
 import ./tolerance { Percent, Tolerance }
 import ./words { Invalid }
 
@@ -37,6 +38,10 @@ data Failure { exit_code: u8, message: Text }
 // `stat` identifies the file, even if it came as standard input.
 data Input { contents: List<u8>, stat: io.Stat? }
 
+// Only `tidy` changes a file, so its claims cover all that the program saves.
+claim never uses files except [files.read, save]
+claim never uses save except [tidy]
+
 fn main() -> u8 {
   command = cli.read<Command>("iesnorm") catch e { return cli.report(e) }
   match command {
@@ -63,7 +68,35 @@ fn check(file: cli.FileOrDash) {
   Console.print("{name_of(file)}\n{report.describe(fixture)}")
 }
 
+spec fn keeps_rules(original: ies.Fixture, written: ies.Fixture, options: Tidy) -> Bool {
+  chosen = Tolerance { error: options.error, floor: options.floor, peak: original.grid.peak() }
+  written.header == original.header
+    and rules.keeps_error(original.grid, written.grid, chosen)
+    and rules.has_symmetry(original.grid, written.grid.symmetry, chosen)
+    and (options.floor > 0 or rules.keeps_dark(original.grid, written.grid))
+}
+
 fn tidy(file: cli.FileOrDash, options: Tidy) {
+  // The rules hold between the bytes that were read and the bytes that are saved.
+  claim before save(_, contents) {
+    last read returned source
+      and ies.read(source.contents) returns given
+      and ies.read(contents) returns saved
+      and keeps_rules(given, saved, options)
+  }
+
+  // It only saves to a path that was just found not to be the file that it read.
+  claim before save(destination, _) {
+    last read returned source
+      and if source.stat is some(identity) and destination is some(path) {
+        last io.stat(asked) returned found
+          and asked == path
+          and not (found is some(existing) and existing.is_same_file(identity))
+      }
+  }
+
+  claim if succeeds { save returned _ }
+
   input = read(file)
   out = options.out?.path()
   if input.stat is some(stat) and out is some(path) { refuse_overwrite(stat, path) }
@@ -78,12 +111,15 @@ fn tidy(file: cli.FileOrDash, options: Tidy) {
   is_faithful = (ies.read(written) == reduced) catch _ { false }
   if not is_faithful { panic("the written file doesn't read back the same") }
 
-  io.save_or_print(out, add => add(written)) catch e {
-    fail Failure { exit_code: cannot_write, message: e.unquoted() }
-  }
-
+  save(out, written)
   summary = report.compare(original, reduced, input.contents.size, written.size)
   io.print_error("{name_of(file)}\n{summary}")
+}
+
+fn save(out: Path?, contents: [u8]) {
+  io.save_or_print(out, add => add(contents)) catch e {
+    fail Failure { exit_code: cannot_write, message: e.unquoted() }
+  }
 }
 
 // Trimming loses measurements, and a second run in place would add to the first one's error.

@@ -25,6 +25,8 @@ fn share(value: Brightness, percent: Percent) -> Brightness {
 pub fn Tolerance.allowance(self, original: Brightness) -> Brightness {
   claim result.units * Percentage(100).units
     <= max(original.units * @error.units, @peak.units * @floor.units)
+  claim (result.units + 1) * Percentage(100).units
+    > max(original.units * @error.units, @peak.units * @floor.units)
 
   max(share(original, @error), share(@peak, @floor))
 }
