@@ -22,6 +22,8 @@ pub fn read(contents: [u8]) -> Fixture {
       and body.holds_words(result.grid, parts.counts, parts.body)
   }
 
+  claim never panics
+
   sections = header.read(contents)
   grid = body.read(sections.counts, sections.body) catch e {
     fail Invalid { ..e, details: e.details + mismatch.explain(sections.counts, sections.body) }

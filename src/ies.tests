@@ -1,3 +1,4 @@
+import random
 import ./samples { random_grid }
 
 const messy = "IESNA91\nTILT=INCLUDE\n1 2 0 90 1.0 .9 1 1000.0 1 3.0 1 1 2 0 0 0 1 1.00001 9,0.00\n4.5e1 90 0 100.50\n\n  60 0"
@@ -44,4 +45,46 @@ test "swapped counts are explained" {
     ],
     ..,
   }
+}
+
+// Bytes that the reader treats specially, or that aren't UTF-8.
+fn odd_line(edit rng: random.Rng) -> List<u8> {
+  pieces: List<List<u8>> = [
+    "[MORE]".bytes,
+    " ".bytes,
+    "\t".bytes,
+    "\r".bytes,
+    "=".bytes,
+    "1,2".bytes,
+    "tilt=NONE".bytes,
+    "\u{feff}".bytes,
+    [0x1a],
+    [0xb0],
+    [0],
+  ]
+  List.filled_by(rng.below(5), _ => pieces[rng.below(pieces.size)]).flat_map(piece => piece)
+}
+
+test "any header comes through as it was spelled, and reads back the same" (seed: u32) {
+  var rng = random.new(seed)
+  keywords = List.filled_by(rng.below(5), _ => odd_line(edit rng))
+  spellings = ["1", "02", "3.50", ".4", "+5", "6e0", "7.", "0.{"8".repeat(130)}"]
+  numbers = List.filled_by(91, _ => spellings[rng.below(spellings.size)])
+  (setting, table) = each(
+    ("NONE", ""),
+    ("a=b, c.tlt", ""),
+    ("INCLUDE", "{numbers[10]} 40 {numbers[11..].join(" ")}"),
+  )
+  figures = "{table} {numbers[..3].join(" ")} 2 1 1 {numbers[3..10].join(" ")} 0 90 0 5 0"
+
+  start = keywords.flat_map(line => concat([line, "\n"]))
+  fixture = read(concat([start, "TILT={setting}\n{figures}"]))
+  written = write(fixture)
+  expect read(written) == fixture
+
+  kept = keywords.flat_map(line => concat([line.trim_end(), "\r\n"]))
+  var unmarked = kept[..]
+  while unmarked.strip_prefix("\u{feff}") is some(rest) { unmarked = rest }
+  expect written.strip_prefix(concat([unmarked, "TILT={setting}\r\n"])) is some(rest)
+    and rest.words().list() == figures.bytes.words().list()
 }

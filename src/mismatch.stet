@@ -1,5 +1,6 @@
 // Explains how a file's data differs from its declared counts. Nothing marks where one list ends
 // and the next begins, so the clues are that angles rise, and that the sizes have to multiply out.
+import ./axis
 import ./body { is_horizontal_range, rising_angles }
 import ./header { Count, Counts }
 import ./symmetry { Symmetry }
@@ -30,9 +31,13 @@ pub fn explain(declared: Counts, numbers: [Word]) -> List<Text> {
 
 // Says whether the numbers start with valid lists of that many angles.
 fn has_angles(counts: Counts, numbers: [Word]) -> Bool {
+  claim if result { counts.angles() + counts.values() <= Int.max_value() }
+
   if counts.angles() > numbers.size { return false }
   vertical = rising_angles(numbers[..counts.vertical], 180)
   horizontal = rising_angles(numbers[counts.vertical..][..counts.horizontal], 360)
+  proof axis.is_short(vertical)
+  proof axis.is_short(horizontal)
   vertical.size == counts.vertical
     and horizontal.size == counts.horizontal
     and is_horizontal_range(horizontal[0], horizontal[horizontal.size - 1])
