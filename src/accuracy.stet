@@ -35,7 +35,6 @@ fn matches_plane(
   claim never panics
   claim terminates
 
-  proof axis.rises_throughout(original.vertical)
   for row, vertical in original.vertical {
     value = original.planes[at][row]
     if not angles.all(angle => tolerance.allows(value, other.sample(angle, vertical))) {

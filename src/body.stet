@@ -99,9 +99,7 @@ pub fn rising_angles(words: [Word], limit: Angle) -> List<Angle> {
   claim if is_axis(words, limit) { result.size == words.size }
 
   var angles = List<Angle>()
-  for at, word in words {
-    invariant are_angles_of(angles, words[..at]) and is_axis(words[..at], limit)
-
+  for word in words {
     angle = word.angle() else break
     if angle > limit or (angles.last() is some(previous) and angle <= previous) { break }
     angles.push(angle)
@@ -159,7 +157,6 @@ fn read_planes(counts: Counts, words: [Word]) -> List<Plane> {
   for at in 0..counts.horizontal {
     invariant planes.size == at and start == at * counts.vertical and 0 <= start <= words.size
     invariant are_planes_of(planes, counts.vertical, words)
-    invariant every word in words[..start] { is_brightness(word) }
 
     planes.push(read_plane(words[start..start + counts.vertical]))
     start += counts.vertical

@@ -42,7 +42,6 @@ pub fn Grid.value_count(self) -> Int {
   claim never panics
 
   proof axis.is_short(@vertical)
-  proof axis.is_short(@horizontal)
   @vertical.size * @horizontal.size
 }
 
@@ -170,7 +169,6 @@ fn Grid.angles_in(self, symmetry: Symmetry) -> List<Angle> {
 
   if symmetry is :axial { return [0] }
 
-  proof axis.is_short(@horizontal)
   var inner = @horizontal.flat_map(angle => @symmetry.images(angle))
   spec images = inner
   prove @lists_images(images, :asymmetric)

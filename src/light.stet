@@ -187,7 +187,6 @@ fn side(grid: Grid, plane: Blend, factor: Int) -> List<Point> {
 
   claim never panics
 
-  proof axis.is_short(grid.vertical)
   (lowest, highest) = (grid.vertical[0], grid.vertical[grid.vertical.size - 1])
   var points = List<Point>()
   if lowest > 0 { points.push(Point { angle: lowest, value: 0 }) }

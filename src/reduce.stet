@@ -40,7 +40,6 @@ pub fn reduce(original: Grid, layout: Layout, tolerance: Tolerance) -> Grid {
   // The last candidate folds nothing away, so its proposal always passes the check below.
   spec last: Symmetry = if layout is :unfolded { :asymmetric } else { original.symmetry }
   proof accuracy.unfolding_is_exact(original, last, tolerance)
-  prove supported.has(last)
   prove any grid in proposals { stays_close(original, grid, tolerance) }
   prove every grid in proposals { supported.has(grid.symmetry) }
   proposals.sort_by(grid => grid.value_count())

@@ -48,11 +48,6 @@ pub spec fn Tolerance.is_at_most(self, limit: Tolerance) -> Bool {
   @error <= limit.error and @floor <= limit.floor and @peak == limit.peak
 }
 
-pub proof fn stricter_allows_less(strict: Tolerance, loose: Tolerance, value: Brightness) {
-  require strict.is_at_most(loose)
-  claim strict.allowance(value) <= loose.allowance(value)
-}
-
 test "the error is a share of each value, and its limit is allowed" {
   tolerance = Tolerance { error: 2.5, floor: 0, peak: 1000 }
   expect tolerance.allows(200, Sample.exactly(each(195, 200, 205)))

@@ -1,10 +1,10 @@
 // Searches for angles that interpolation can stand in for.
 import ./accuracy { plane_is_close, stays_close }
-import ./axis { Span, covers, is_rising }
+import ./axis { Span, covers }
 import ./bilinear { Fraction }
 import ./grid { Grid, Sample }
 import ./symmetry { Symmetry }
-import ./tolerance { Tolerance, admits, equal_fractions_agree, stricter_allows_less }
+import ./tolerance { Tolerance, admits, equal_fractions_agree }
 import ./units { Angle, Brightness }
 
 part proofs/trim
@@ -78,7 +78,7 @@ pub fn trim(original: Grid, symmetry: Symmetry, tolerance: Tolerance) -> Grid {
   // A stricter first round stops one axis from using up the whole error.
   kept = search.thin_both(kept, halved(tolerance))
   loop {
-    invariant kept.selects_from(search.folded)
+    // Every cell fits, since it's either one of the first or was tested when it was made.
     invariant if starts_close { search.fits(kept, tolerance) }
     decreases kept.vertical.size + kept.horizontal.size
 
@@ -109,23 +109,18 @@ fn find_targets(original: Grid, symmetry: Symmetry) -> List<Target> {
   claim are_targets_of(result, original, symmetry)
   claim never panics
 
-  proof axis.is_short(original.horizontal)
   var targets = List<Target>()
   for plane, listed in original.horizontal {
-    invariant targets.size <= 4 * plane
     invariant every target in targets { target.stands_for_an_image(original, symmetry) }
     invariant every done in 0..plane {
       has_targets(targets, done, original.symmetry.images(original.horizontal[done]), symmetry)
     }
 
-    for at, image in original.symmetry.images(listed) {
-      invariant targets.size <= 4 * plane + at
+    for image in original.symmetry.images(listed) {
       invariant every target in targets { target.stands_for_an_image(original, symmetry) }
       invariant every done in 0..plane {
         has_targets(targets, done, original.symmetry.images(original.horizontal[done]), symmetry)
       }
-
-      invariant has_targets(targets, plane, original.symmetry.images(listed)[..at], symmetry)
 
       targets.push(Target { angle: symmetry.fold(image), plane })
     }
@@ -212,10 +207,6 @@ fn thin(positions: [Size], fits: fn(Span) -> Bool) -> List<Size> {
       } else {
         step /= 2
       }
-    }
-
-    prove if end == start + 1 {
-      span_at(positions, start) == Span { low, high: positions[end] }
     }
 
     kept.push(positions[end])

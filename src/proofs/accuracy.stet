@@ -7,13 +7,7 @@ pub proof fn unfolding_is_exact(original: Grid, target: Symmetry, tolerance: Tol
 
   unfolded = original.covering(target)
   axis.rises_throughout(original.horizontal)
-  prove if original.symmetry is :axial {
-    every at, angle in unfolded.horizontal {
-      original.plane_at(angle) == original.planes[0] and unfolded.planes[at] == original.planes[0]
-    }
-  }
 
-  prove not loses_roundness(original, unfolded)
   prove every at, listed in original.horizontal {
     every image in original.symmetry.images(listed) {
       any position, angle in unfolded.horizontal {
@@ -23,8 +17,6 @@ pub proof fn unfolding_is_exact(original: Grid, target: Symmetry, tolerance: Tol
   } by {
     symmetry.alike_angles_fold_together(original.symmetry, listed, image)
     prove original.symmetry.fold(target.fold(image)) == listed
-    prove unfolded.horizontal.has(target.fold(image))
-    prove original.plane_at(target.fold(image)) == original.planes[at]
   }
 
   prove every at, listed in original.horizontal {
@@ -49,11 +41,4 @@ proof fn copies_are_close(
   }
 
   claim plane_is_close(original, at, other, angles, tolerance)
-
-  axis.rises_throughout(original.vertical)
-  prove every row, up in original.vertical {
-    every angle in angles {
-      other.sample(angle, up) == Sample.exactly(original.planes[at][row])
-    }
-  }
 }

@@ -12,6 +12,4 @@ pub proof fn rises_throughout(angles: [Angle]) {
 pub proof fn is_short(angles: [Angle]) {
   require is_rising(angles)
   claim angles.size <= 360_000_001
-
-  prove every at in 0..angles.size { at <= angles[at].units }
 }

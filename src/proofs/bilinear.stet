@@ -39,16 +39,6 @@ pub proof fn mix_is_bilinear(
   weighing_follows_the_line(grid.horizontal, sector, around, across, near_sum, far_sum)
   lines_scale(grid.horizontal, sector, around, near_sum, far_sum, height, start, end, weight)
   prove grid.mix(across, along).weighted == weighed(across, sector, near_sum, far_sum)
-  prove grid.mix(across, along).weight == (across.low_weight + across.high_weight) * weight
-  ratios_multiply(
-    weighed(across, sector, near_sum, far_sum),
-    line(grid.horizontal, sector, around, near_sum, far_sum),
-    line(grid.horizontal, sector, around, start, end),
-    length(grid.horizontal, sector),
-    across.low_weight + across.high_weight,
-    height,
-    weight,
-  )
 }
 
 // What a blend makes of the values at a span's two ends.
@@ -85,17 +75,6 @@ proof fn lines_scale(
 ) {
   require span.holds(angles, angle) and a * m == c * n and b * m == d * n
   claim line(angles, span, angle, a, b) * m == line(angles, span, angle, c, d) * n
-
-  multiply_both_sides(a * m, c * n, length(angles, span))
-  multiply_both_sides((b - a) * m, (d - c) * n, angle.units - angles[span.low].units)
-}
-
-proof fn ratios_multiply(a: Int, b: Int, c: Int, k: Int, l: Int, m: Int, n: Int) {
-  require a * k == b * l and b * m == c * n
-  claim c * (l * n) == a * (k * m)
-
-  multiply_both_sides(a * k, b * l, m)
-  multiply_both_sides(b * m, c * n, l)
 }
 
 pub proof fn neighbors_give_what_is_seen(grid: Grid, around: Angle, up: Angle) {

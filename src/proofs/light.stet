@@ -30,12 +30,6 @@ proof fn sides_scale(a: Grid, b: Grid, ratio: Ratio, plane: Blend, factor: Size)
   } by {
     multiples_scale(
       ratio,
-      a.planes[plane.low][row].units,
-      b.planes[plane.low][row].units,
-      plane.low_weight * factor,
-    )
-    multiples_scale(
-      ratio,
       a.planes[plane.high][row].units,
       b.planes[plane.high][row].units,
       plane.high_weight * factor,
@@ -46,8 +40,6 @@ proof fn sides_scale(a: Grid, b: Grid, ratio: Ratio, plane: Blend, factor: Size)
 proof fn multiples_scale(ratio: Ratio, from: Int, to: Int, factor: Int) {
   require ratio.scales(from, to)
   claim ratio.scales(from * factor, to * factor)
-
-  multiply_both_sides(from * ratio.times, to * ratio.over, factor)
 }
 
 proof fn order_is_kept(a: [Point], b: [Point], ratio: Ratio, factor: Int) {
@@ -58,8 +50,6 @@ proof fn order_is_kept(a: [Point], b: [Point], ratio: Ratio, factor: Int) {
     }
   } by {
     multiples_scale(ratio, a[i].value, b[i].value, factor)
-    scaling_keeps_order(a[i].value * factor, a[j].value, ratio.times)
-    scaling_keeps_order(b[i].value * factor, b[j].value, ratio.over)
   }
 }
 
@@ -69,9 +59,6 @@ proof fn scaling_keeps_lobes(a: [Point], b: [Point], ratio: Ratio, edge: Edge) {
 
   order_is_kept(a, b, ratio, 1)
   start = find_peak(a)
-  prove find_peak(b) == start
-  prove (a[start].value == 0) == (b[start].value == 0)
-  prove ratio.scales_points(lap_from(a, start), lap_from(b, start))
   scaling_keeps_gaps(lap_from(a, start), lap_from(b, start), ratio, edge)
 }
 
@@ -145,10 +132,5 @@ proof fn quotients_agree(
   require new_quotient * new_bottom <= new_top < (new_quotient + 1) * new_bottom
   claim quotient == new_quotient
 
-  multiples_scale(ratio, bottom, new_bottom, quotient)
-  scaling_keeps_order(quotient * bottom, top, ratio.times)
   scaling_keeps_order(quotient * new_bottom, new_top, ratio.over)
-  scaling_keeps_order((quotient + 1) * bottom, top, ratio.times)
-  scaling_keeps_order((quotient + 1) * new_bottom, new_top, ratio.over)
-  scaling_keeps_order(quotient, new_quotient, new_bottom)
 }

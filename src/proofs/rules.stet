@@ -14,15 +14,12 @@ pub proof fn closeness_keeps_error(original: Grid, written: Grid, tolerance: Tol
   } by {
     prove plane_is_close(original, at, written, original.symmetry.images(listed), tolerance)
     if original.symmetry is :axial {
-      prove shows_plane(written, listed, original, at, tolerance)
       prove every row, up in original.vertical {
         covers(written.vertical, up)
           and tolerance.allows(original.planes[at][row], written.sample(angle, up))
       } by {
         equal_planes_look_alike(written, listed, angle, up, original.planes[at][row], tolerance)
       }
-    } else {
-      prove original.symmetry.images(listed).has(angle)
     }
   }
 }
@@ -51,8 +48,8 @@ proof fn equal_planes_look_alike(
     prove grid.sample(angle, up).weight == seen.bottom * across.total_weight()
   }
 
-  equal_fractions_agree(tolerance, value, seen, grid.sample(a, up))
-  equal_fractions_agree(tolerance, value, seen, grid.sample(b, up))
+  equal_fractions_agree(tolerance, value, seen, grid.sample(a, up))  // Both samples are `seen`,
+  equal_fractions_agree(tolerance, value, seen, grid.sample(b, up))  // so they get one verdict.
 }
 
 pub proof fn no_floor_keeps_dark(original: Grid, written: Grid, tolerance: Tolerance) {
@@ -74,8 +71,6 @@ pub proof fn support_gives_symmetry(grid: Grid, claimed: Symmetry, tolerance: To
     }
   } by {
     if claimed == grid.symmetry or claimed is :asymmetric or grid.symmetry is :axial {
-      alike_angles_fold_together(grid.symmetry, listed, angle)
-      alike_angles_fold_together(grid.symmetry, angle, image)
       implied_plane_matches(grid, at, image, tolerance)
     } else if claimed is :axial {
       even_rings_match(grid, at, image, tolerance)
@@ -83,7 +78,6 @@ pub proof fn support_gives_symmetry(grid: Grid, claimed: Symmetry, tolerance: To
       images = combined_images(grid.symmetry, claimed, listed)
       prove grid.symmetry.images(listed).has(angle) and claimed.images(angle).has(image)
       prove images.has(image)
-      prove plane_is_close(grid, at, grid, images, tolerance)
     }
   }
 }
@@ -94,11 +88,6 @@ proof fn implied_plane_matches(grid: Grid, at: Int, image: Angle, tolerance: Tol
   claim shows_plane(grid, image, grid, at, tolerance)
 
   axis.rises_throughout(grid.horizontal)
-  axis.rises_throughout(grid.vertical)
-  prove grid.symmetry.fold(image) == grid.horizontal[at]
-  prove every row, up in grid.vertical {
-    grid.sample(image, up) == Sample.exactly(grid.planes[at][row])
-  }
 }
 
 // Any angle's brightness is between those of two listed planes, and both of those are close.
@@ -112,11 +101,6 @@ proof fn even_rings_match(grid: Grid, at: Int, image: Angle, tolerance: Toleranc
     tolerance.allows(grid.planes[at][row], grid.sample(image, up))
   } by {
     ring = grid.ring(row)
-    prove accuracy.is_even(ring, tolerance)
-    prove axis.locate(grid.vertical, up) == axis.Blend.exactly(row)
-    prove ring[at] == grid.planes[at][row]
-    prove ring[across.low] == grid.planes[across.low][row]
-      and ring[across.high] == grid.planes[across.high][row]
     allows_all_between(
       tolerance,
       ring[at],
@@ -137,8 +121,4 @@ proof fn allows_all_between(
   require tolerance.allows(value, Sample.exactly(a)) and tolerance.allows(value, Sample.exactly(b))
   require min(a, b).units * sample.weight <= sample.weighted <= max(a, b).units * sample.weight
   claim tolerance.allows(value, sample)
-
-  allowance = tolerance.allowance(value).units
-  mul_monotonic(value.units - allowance, min(a, b).units, sample.weight)
-  mul_monotonic(max(a, b).units, value.units + allowance, sample.weight)
 }

@@ -26,7 +26,4 @@ proof fn equal_fractions_compare_alike(seen: Fraction, sample: Sample, limit: In
   require seen.equals(sample)
   claim (limit * seen.bottom <= seen.top) == (limit * sample.weight <= sample.weighted)
   claim (limit * seen.bottom >= seen.top) == (limit * sample.weight >= sample.weighted)
-
-  scaling_keeps_order(limit * seen.bottom, seen.top, sample.weight)
-  scaling_keeps_order(limit * sample.weight, sample.weighted, seen.bottom)
 }

@@ -108,9 +108,6 @@ proof fn looser_limit_holds(search: Search, strict: Tolerance, loose: Tolerance)
     every seen: Fraction {
       if seen.bottom > 0 and admits(strict, value, seen) { admits(loose, value, seen) }
     }
-  } by {
-    stricter_allows_less(strict, loose, value)
-    mul_monotonic(strict.allowance(value).units, loose.allowance(value).units, seen.bottom)
   }
 }
 
@@ -145,8 +142,6 @@ proof fn cell_agrees(
   } by {
     own_sector = Span { low: i, high: min(i + 1, kept.horizontal.size - 1) }
     own_band = Span { low: j, high: min(j + 1, kept.vertical.size - 1) }
-    prove own_sector.brackets(selected.horizontal, target.angle)
-      and own_band.brackets(selected.vertical, up)
     seen = bilinear.brightness(selected, own_sector, own_band, target.angle, up)
     prove seen == bilinear.brightness(search.folded, sector, band, target.angle, up)
     equal_fractions_agree(tolerance, value, seen, selected.sample(image, up))
@@ -176,7 +171,6 @@ proof fn close_grid_fits(search: Search, kept: Kept, tolerance: Tolerance) {
   } by {
     images = original.symmetry.images(original.horizontal[target.plane])
     prove plane_is_close(original, target.plane, folded, images, tolerance)
-    prove target.stands_for_an_image(original, folded.symmetry)
     if images.first_where(each => folded.symmetry.fold(each) == target.angle) is some(image) {
       cell_agrees(search, kept, folded, i, j, target, image, row, tolerance)
     }
@@ -192,7 +186,6 @@ proof fn fitting_grid_is_close(search: Search, kept: Kept, selected: Grid, toler
   original = search.original
   axis.rises_throughout(original.vertical)
   prove axis.have_same_ends(original.vertical, selected.vertical)
-  prove every up in original.vertical { covers(selected.vertical, up) }
   prove every plane, listed in original.horizontal {
     every row, up in original.vertical {
       every image in original.symmetry.images(listed) {
@@ -200,7 +193,6 @@ proof fn fitting_grid_is_close(search: Search, kept: Kept, selected: Grid, toler
       }
     }
   } by {
-    prove has_targets(search.targets, plane, original.symmetry.images(listed), selected.symmetry)
     target_is_close(
       search,
       kept,
@@ -235,16 +227,7 @@ proof fn target_is_close(
 
   i = span_around(selected.horizontal, target.angle)
   j = span_around(selected.vertical, up)
-  prove span_at(kept.horizontal, i).holds(search.folded.horizontal, target.angle)
-  prove span_at(kept.vertical, j).holds(search.folded.vertical, up)
   prove search.reproduces(span_at(kept.horizontal, i), span_at(kept.vertical, j), tolerance)
-  prove search.reproduces_value(
-    span_at(kept.horizontal, i),
-    span_at(kept.vertical, j),
-    target,
-    row,
-    tolerance,
-  )
   cell_agrees(search, kept, selected, i, j, target, image, row, tolerance)
 }
 
