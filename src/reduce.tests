@@ -84,3 +84,35 @@ fn expect_faithful(original: Grid, layout: Layout, tolerance: Tolerance) {
     }
   }
 }
+
+test "no other symmetry that could be written leaves fewer values" (seed: u32) {
+  original = if each(true, false) { random_grid(seed) } else { coarse_grid(seed) }
+  tolerance = Tolerance { error: each(1, 50), floor: each(0, 70), peak: original.peak() }
+  written = reduce(original, :folded, tolerance)
+  for symmetry in Symmetry.all[..Int(original.symmetry) + 1] {
+    if symmetry is :crosswise and original.symmetry is not :crosswise { continue }
+    other = trim(original, symmetry, tolerance)
+    if supports(original, symmetry, tolerance) and is_within(original, other, tolerance) {
+      expect (written.value_count(), Int(written.symmetry)) <= (other.value_count(), Int(symmetry))
+    }
+  }
+}
+
+test "written values are the original's, and only an end plane is interpolated" (
+  seed: u32,
+  layout: Layout,
+) {
+  original = random_grid(seed)
+  written = reduced(original, 15, layout)
+  measured = original.horizontal.flat_map(angle => model_mirrors(original, F64(angle)))
+  for at, around in written.horizontal {
+    if 0 < at < written.horizontal.size - 1 {
+      expect measured.any(angle => (angle - F64(around)).abs() < 1e-9)
+    }
+
+    for row, up in written.vertical {
+      seen = model_brightness(original, F64(around), F64(up))
+      expect (F64(written.planes[at][row]) - seen).abs() < 0.51e-9
+    }
+  }
+}
