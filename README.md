@@ -51,23 +51,43 @@ command line or a file that can't be read, and 3 if `tidy` can't write its outpu
 
 ## How sure it is
 
-**Proved**
-- A file's data is only accepted if its number of values equals its two angle counts multiplied
-  together, and every table that the program builds has one value for each pair of angles.
-- Each symmetry folds every horizontal angle onto a mirror image in its listed range.
-- The allowed change is never more than the chosen percentages give. With no floor, it lets no light
-  into a dark direction.
-
-**Checked on every run of `tidy`,** in exact arithmetic, before anything is written
-- At every angle that the original lists, and at its mirror images, the result is within the error.
-- If the result claims a new symmetry, the original's values match their mirror images, within the
+**Proved of whatever `tidy` writes,** with both files as this program reads them
+- At every angle that the original lists or its symmetry implies, the result is within the error
+  that you chose. The floor is a share of the original's largest value.
+- The result claims a symmetry only if the original's values match their mirror images, within that
   error.
-- The bytes to be written read back as the same header and table.
+- With no floor, a direction that's listed or implied as 0 stays at 0.
+- Brightness here means the exact linear interpolation, along both axes, of the four values around a
+  direction. The code is proved against a separate definition of that, in src/bilinear.stet. Nothing
+  is promised between the original's angles, or for a renderer that interpolates in another way.
+- No other command changes a file, and `tidy` only saves to a path that it found not to be the
+  original. It can't tell where a pipe's data came from, or that files were moved after it looked.
+
+**Also proved**
+- Once the header is read, a file is accepted just when it has valid lists of angles of the declared
+  sizes, and one valid brightness for each pair. The table holds those numbers in their order, and
+  adds nothing but the plane at 360 that closes a circle. No contents make the reader panic.
+- The search for a smaller table ends with an answer for every table, and never panics.
+- Multiplying all of a lamp's values by one positive number leaves its widths exactly the same, as
+  long as the new values fit in 9 decimal places. Measuring a width never panics.
+
+The proofs don't cover running out of memory, or how long a run takes.
+
+**Checked on every run of `tidy`,** before anything is written
+- The bytes to be written read back as the same header and table, or else it panics. The proofs
+  about the written file rely on that check, and only tests say that it always passes.
+- Each proposed table is compared with the original. A fold can miss by a rounding, and then the
+  next smallest is used. It's proved that one of them passes.
 
 **Only tested**
-- The interpolation that those checks use, which is compared with a separate, plain renderer.
-- Reading the text, explaining mismatches, and estimating light and width.
-- That no single further angle could be removed. The file isn't always the smallest possible.
-- That the original isn't overwritten, and that a crash leaves the old output or the new one.
+- Splitting the text into a header and words, and turning each word into a number. So it's only
+  tested that keywords, tilt data and lamp figures come through as they were spelled.
+- Reading the options, and explaining mismatches.
+- That the total light and the widths are right. They're compared with lamps worked by hand, and
+  with a separate, plain renderer.
+- That the best symmetry is chosen, and no single further angle could be removed. The file isn't
+  always the smallest possible.
+- That the original is recognized under another name, and that a crash leaves the old output or the
+  new one.
 
 The tests and examples use made-up lamps, and no manufacturer's files.
