@@ -112,6 +112,14 @@ test "a refused run changes no file" with scenarios {
   })
 }
 
+test "an original that's piped in isn't overwritten" with scenarios {
+  with_tool(() => {
+    expect run_command("tidy - -o oval.ies", input: oval)
+      == CommandResult { exit_code: 2, stderr: "iesnorm: --out would overwrite the original\n" }
+    expect read_file("oval.ies") == oval
+  })
+}
+
 test "whatever fails, the output is the old file or the new one" with scenarios {
   with_tool(() => check_all_or_nothing("tidy oval.ies -o short.ies"))
 }

@@ -48,3 +48,13 @@ ln -s original.ies link.ies
 expect_exit 2 "$PROGRAM" tidy original.ies -o link.ies
 expect_exit 2 "$PROGRAM" tidy - -o original.ies < original.ies
 cmp original.ies "$examples/downlight.ies"
+
+# It's also protected behind a standard stream.
+expect_exit 2 sh -c '"$0" tidy original.ies >> original.ies' "$PROGRAM"
+expect_exit 2 sh -c '"$0" tidy original.ies 1<> original.ies' "$PROGRAM"
+expect_text err 'standard output would overwrite the original'
+expect_exit 2 sh -c 'cat original.ies | "$0" tidy - >> original.ies' "$PROGRAM"
+expect_exit 2 "$PROGRAM" tidy - -o original.ies <> original.ies
+cat original.ies | expect_exit 2 "$PROGRAM" tidy - -o link.ies
+cat original.ies | expect_exit 2 "$PROGRAM" tidy /dev/stdin -o original.ies
+cmp original.ies "$examples/downlight.ies"
