@@ -33,6 +33,8 @@ const invalid_file: u8 = 1
 const cannot_start: u8 = 2
 const cannot_write: u8 = 3
 
+const standard_output: Path = "/dev/stdout"
+
 data Failure { exit_code: u8, message: Text }
 
 // `stat` identifies the file, even if it came as standard input.
@@ -76,6 +78,22 @@ spec fn keeps_rules(original: ies.Fixture, written: ies.Fixture, options: Tidy) 
     and (options.floor > 0 or rules.keeps_dark(original.grid, written.grid))
 }
 
+spec fn spares_original(source: Input, destination: Path, written: [u8]) -> Bool {
+  last io.stat(asked) returned found
+    and asked == destination
+    and if found is some(existing) and existing.kind is :file {
+      if source.stat is some(identity) and identity.kind is :file {
+        not existing.is_same_file(identity)
+      } else {
+        written == source.contents
+          or existing.size != source.contents.size
+          or (last io.read(path, _) returned held
+            and path == destination
+            and held != source.contents)
+      }
+    }
+}
+
 fn tidy(file: cli.FileOrDash, options: Tidy) {
   // The rules hold between the bytes that were read and the bytes that are saved.
   claim before save(_, contents) {
@@ -85,14 +103,10 @@ fn tidy(file: cli.FileOrDash, options: Tidy) {
       and keeps_rules(given, saved, options)
   }
 
-  // It only saves to a path that was just found not to be the file that it read.
-  claim before save(destination, _) {
+  // Wherever it writes, it has just looked there, and found that the original won't be harmed.
+  claim before save(destination, contents) {
     last read returned source
-      and if source.stat is some(identity) and destination is some(path) {
-        last io.stat(asked) returned found
-          and asked == path
-          and not (found is some(existing) and existing.is_same_file(identity))
-      }
+      and spares_original(source, destination else standard_output, contents)
   }
 
   claim if succeeds { save returned _ }
