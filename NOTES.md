@@ -37,5 +37,6 @@
   never opened or copied.
 - A value that's exactly at a width's edge is inside the lobe. Of equally bright lobes, the first is
   measured, going up the plane at 0 or 90 and down the opposite one.
+- If the input is piped, a copy of it counts as the original, and isn't overwritten either.
 - Output lines end with CR LF, and numbers wrap at 120 columns. A byte order mark and blanks at the
   ends of lines are dropped. So a file with nothing to trim can grow by a few bytes.

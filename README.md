@@ -60,8 +60,11 @@ command line or a file that can't be read, and 3 if `tidy` can't write its outpu
 - Brightness here means the exact linear interpolation, along both axes, of the four values around a
   direction. The code is proved against a separate definition of that, in src/bilinear.stet. Nothing
   is promised between the original's angles, or for a renderer that interpolates in another way.
-- No other command changes a file, and `tidy` only saves to a path that it found not to be the
-  original. It can't tell where a pipe's data came from, or that files were moved after it looked.
+- No other command changes a file. `tidy` only writes, by `--out` or standard output, to a file that
+  it found not to be the one that it read. A pipe has no name, so there it spares any file that holds
+  exactly the bytes that came in, unless tidying left them as they were. It can't know that a pipe's
+  data was changed on the way, or that files were moved after it looked. In `tidy a > a`, the shell
+  empties the file before `tidy` starts.
 
 **Also proved**
 - Once the header is read, a file is accepted just when it has valid lists of angles of the declared

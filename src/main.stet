@@ -37,7 +37,7 @@ const standard_output: Path = "/dev/stdout"
 
 data Failure { exit_code: u8, message: Text }
 
-// `stat` identifies the file, even if it came as standard input.
+// `stat` is none for standard input, unless that's redirected from a file.
 data Input { contents: List<u8>, stat: io.Stat? }
 
 // Only `tidy` changes a file, so its claims cover all that the program saves.
@@ -112,9 +112,6 @@ fn tidy(file: cli.FileOrDash, options: Tidy) {
   claim if succeeds { save returned _ }
 
   input = read(file)
-  out = options.out?.path()
-  if input.stat is some(stat) and out is some(path) { refuse_overwrite(stat, path) }
-
   original = parse(file, input.contents)
   tolerance = Tolerance { error: options.error, floor: options.floor, peak: original.grid.peak() }
   grid = reduce(original.grid, if options.unfold { :unfolded } else { :folded }, tolerance)
@@ -125,6 +122,8 @@ fn tidy(file: cli.FileOrDash, options: Tidy) {
   is_faithful = (ies.read(written) == reduced) catch _ { false }
   if not is_faithful { panic("the written file doesn't read back the same") }
 
+  out = options.out?.path()
+  refuse_overwrite(input, out, written)
   save(out, written)
   summary = report.compare(original, reduced, input.contents.size, written.size)
   io.print_error("{name_of(file)}\n{summary}")
@@ -137,14 +136,29 @@ fn save(out: Path?, contents: [u8]) {
 }
 
 // Trimming loses measurements, and a second run in place would add to the first one's error.
-fn refuse_overwrite(original: io.Stat, out: Path) {
-  existing = io.stat(out) catch e {
+fn refuse_overwrite(input: Input, out: Path?, written: [u8]) {
+  is_harmful = would_overwrite(input, out else standard_output, written) catch e {
     fail Failure { exit_code: cannot_write, message: e.unquoted() }
   }
 
-  if existing is some(stat) and stat.is_same_file(original) {
-    fail Failure { exit_code: cannot_start, message: "--out would overwrite the original" }
+  if is_harmful {
+    name = if out is none { "standard output" } else { "--out" }
+    fail Failure { exit_code: cannot_start, message: "{name} would overwrite the original" }
   }
+}
+
+fn would_overwrite(input: Input, destination: Path, written: [u8]) -> Bool {
+  existing = io.stat(destination) else return false
+  if existing.kind is not :file { return false }
+  if input.stat is some(original) and original.kind is :file {
+    return existing.is_same_file(original)
+  }
+
+  // A pipe doesn't say where its bytes came from, so any file that holds them may be the original.
+  // If tidying changed nothing, that file may as well be the last run's output.
+  written != input.contents
+    and existing.size == input.contents.size
+    and io.read(destination) == input.contents
 }
 
 fn read(file: cli.FileOrDash) -> Input {

@@ -1,5 +1,6 @@
 import server/scenarios {
   CommandResult, check_all_or_nothing, check_concurrent, main_host, read_file, run_command,
+  write_file,
 }
 
 // A full circle whose quadrants are alike, to within half a percent.
@@ -117,6 +118,16 @@ test "an original that's piped in isn't overwritten" with scenarios {
     expect run_command("tidy - -o oval.ies", input: oval)
       == CommandResult { exit_code: 2, stderr: "iesnorm: --out would overwrite the original\n" }
     expect read_file("oval.ies") == oval
+  })
+}
+
+test "a piped run replaces any other file, and can be repeated" with scenarios {
+  with_tool(() => {
+    write_file("out.ies", oval.replace("Example", "Another"))
+    for input in [oval, oval, tidy_oval] {
+      expect run_command("tidy - -o out.ies", input: input).exit_code == 0
+      expect read_file("out.ies") == tidy_oval
+    }
   })
 }
 
