@@ -9,6 +9,9 @@ import ./units { Angle, Brightness }
 
 part proofs/trim
 
+// An ordinary lamp settles in a few rounds. A contrived one can give up just one angle in each.
+const max_rounds = 50
+
 // A plane of the original, and a horizontal angle at which the folded grid has to reproduce it.
 data Target { angle: Angle, plane: Size }
 
@@ -56,6 +59,7 @@ pub fn trim(original: Grid, symmetry: Symmetry, tolerance: Tolerance) -> Grid {
     stays_close(original, result, tolerance)
   }
 
+  claim Search.thin_both.calls.size <= max_rounds
   claim never panics
   claim terminates
 

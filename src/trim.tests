@@ -56,3 +56,17 @@ test "the result is within the error, and wouldn't be with one angle fewer" (see
     expect not is_within(original, select(reduced, fewer), tolerance)
   }
 }
+
+// Testing a span takes a step for each position in it. Finding one among 2^12 positions needs at
+// most 12 doublings and 12 halvings, and none of those tries more than twice the length that's kept.
+test "whichever spans fit, a pass takes about n log n steps" (answers: [Bool; 12]) {
+  period = each(1..=12)
+  positions = positions_except(4096, none)
+  var steps = 0
+  _ = thin(positions, span => {
+    steps += span.high - span.low
+    answers[span.high % period]
+  })
+
+  expect steps <= 2 * 12 * 2 * positions.size
+}
