@@ -88,8 +88,9 @@ The proofs don't cover running out of memory, or how long a run takes.
 - Reading the options, and explaining mismatches.
 - That the total light and the widths are right. They're compared with lamps worked by hand, and
   with a separate, plain renderer.
-- That the best symmetry is chosen, and no single further angle could be removed. The file isn't
-  always the smallest possible.
+- That the best symmetry is chosen, and no single further angle could be removed, unless the search
+  stops at its limit of 50 rounds. The file isn't always the smallest possible.
+- That a round of the search takes little more than linear time.
 - That the original is recognized under another name, and that a crash leaves the old output or the
   new one.
 

@@ -50,7 +50,8 @@ spec fn are_in_order(targets: [Target]) -> Bool {
   }
 }
 
-// Puts the grid in a symmetry that it supports, and removes angles until no one more can go.
+// Puts the grid in a symmetry that it supports, and removes angles until no one more can go, or the
+// rounds run out.
 pub fn trim(original: Grid, symmetry: Symmetry, tolerance: Tolerance) -> Grid {
   claim result.symmetry == symmetry
 
@@ -81,10 +82,9 @@ pub fn trim(original: Grid, symmetry: Symmetry, tolerance: Tolerance) -> Grid {
 
   // A stricter first round stops one axis from using up the whole error.
   kept = search.thin_both(kept, halved(tolerance))
-  loop {
+  for _ in 1..max_rounds {
     // Every cell fits, since it's either one of the first or was tested when it was made.
     invariant if starts_close { search.fits(kept, tolerance) }
-    decreases kept.vertical.size + kept.horizontal.size
 
     fewer = search.thin_both(kept, tolerance)
     if fewer == kept { break }
@@ -172,8 +172,8 @@ fn spans(kept: [Size]) -> List<Span> {
   List.filled_by(kept.size - 1, at => Span { low: kept[at], high: kept[at + 1] })
 }
 
-// Keeps both ends, and stretches each span for as long as it fits. The step doubles, since growing
-// a long span by one position at a time would take quadratic time.
+// Keeps both ends, and stretches each span for as long as it fits. The step doubles until a span
+// fails, and then only halves, since growing a long span by small steps would take quadratic time.
 fn thin(positions: [Size], fits: fn(Span) -> Bool) -> List<Size> {
   proved require positions.size > 0 and rise(positions)
   claim result.first() == positions.first() and result.last() == positions.last() and rise(result)
@@ -198,19 +198,15 @@ fn thin(positions: [Size], fits: fn(Span) -> Bool) -> List<Size> {
     low = positions[end]
     end += 1
 
-    var step = 1
+    var step = 1, has_overshot = false
     while step > 0 and end < last {
       invariant start < end <= last and 0 <= step and (end == last or step <= end)
       invariant end == start + 1 or fits(Span { low, high: positions[end] })
       decreases (last - end, step)
 
       next = min(end + step, last)
-      if fits(Span { low, high: positions[next] }) {
-        end = next
-        step *= 2
-      } else {
-        step /= 2
-      }
+      if fits(Span { low, high: positions[next] }) { end = next } else { has_overshot = true }
+      step = if has_overshot { step / 2 } else { step * 2 }
     }
 
     kept.push(positions[end])

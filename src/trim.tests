@@ -58,7 +58,8 @@ test "the result is within the error, and wouldn't be with one angle fewer" (see
 }
 
 // Testing a span takes a step for each position in it. Finding one among 2^12 positions needs at
-// most 12 doublings and 12 halvings, and none of those tries more than twice the length that's kept.
+// most 12 doublings and 12 halvings, and none of those tries more than twice the length that's
+// kept.
 test "whichever spans fit, a pass takes about n log n steps" (answers: [Bool; 12]) {
   period = each(1..=12)
   positions = positions_except(4096, none)
