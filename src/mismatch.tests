@@ -54,3 +54,14 @@ test "every wrong pair of counts leads to the right ones" {
   expect explained(vertical, horizontal, whole)
     .any(line => line.contains("fits 3 vertical x 2 horizontal"))
 }
+
+test "horizontal angles from 90 aren't taken for more vertical ones" {
+  crosswise = "0 30 60  90 180 270" + " 900 500 0".repeat(3)
+  expect clues(3, 4, crosswise)
+    == "The data exactly fits 3 vertical x 3 horizontal angles, so the horizontal count may be wrong."
+}
+
+test "a circle that stops short of 360 is counted to its end" {
+  expect clues(2, 5, "0 90  0 90 180 270" + " 900 0".repeat(5))
+    == "It seems to list 4 horizontal angles, ending at 270."
+}
