@@ -65,3 +65,34 @@ test "a circle that stops short of 360 is counted to its end" {
   expect clues(2, 5, "0 90  0 90 180 270" + " 900 0".repeat(5))
     == "It seems to list 4 horizontal angles, ending at 270."
 }
+
+// Every kind of range, with vertical ones that end below, at and above a horizontal one's start.
+const vertical_lists: List<Text> = ["0 30 60", "10 89", "0 45 90", "0 90 135 180", "90 180"]
+
+const horizontal_lists: List<Text> = [
+  "0", "0 45 90", "0 90 180", "90 270", "90 135 180 270", "0 120 240", "0 90 180 270",
+  "0 90 180 270 360",
+]
+
+test "for any ranges and any wrong counts, the clues describe the real lists" {
+  (up, around) = (each(vertical_lists), each(horizontal_lists))
+  real = Counts { vertical: up.words().count(), horizontal: around.words().count() }
+  text = "{up} {around}" + " {each(0, 7, 205, 900)}".repeat(Int(real.values()))
+  true_clues: List<Text> = [list_clue(up, "vertical"), list_clue(around, "horizontal")]
+  for vertical in 1..8 {
+    for horizontal in 1..8 {
+      if (vertical, horizontal) == (real.vertical, real.horizontal) { continue }
+      expect explained(vertical, horizontal, text).any(line => line.contains("fits {real}"))
+
+      // With a value too many, no counts fit.
+      for line in explained(vertical, horizontal, "{text} 0") {
+        if line.starts_with("It seems") { expect true_clues.has(line) }
+      }
+    }
+  }
+}
+
+fn list_clue(list: Str, name: Str) -> Text {
+  listed = list.words().list()
+  "It seems to list {listed.size.with_noun("{name} angle")}, ending at {listed[listed.size - 1]}."
+}
