@@ -45,7 +45,7 @@ fn has_angles(counts: Counts, numbers: [Word]) -> Bool {
 
 // Looks for different counts that account for every number.
 fn other_counts(declared: Counts, numbers: [Word]) -> Counts? {
-  vertical = try Count.of(rising_angles(numbers, 180).size)
+  vertical = try Count.of(likely_vertical(numbers).size)
 
   // Each plane takes one horizontal angle, and a value for each vertical one.
   horizontal = try Count.of((numbers.size - vertical) / (vertical + 1))
@@ -83,17 +83,32 @@ fn compare_values(declared: Counts, numbers: [Word]) -> List<Text> {
 }
 
 fn compare_angles(declared: Counts, numbers: [Word]) -> Text {
-  vertical = rising_angles(numbers, 180)
+  vertical = likely_vertical(numbers)
   horizontal = rising_angles(numbers[vertical.size..], 360)
   if vertical.size + horizontal.size == numbers.size {
     return "It seems to end before its brightness values begin."
   }
 
   if vertical.size != declared.vertical { return describe_list(vertical, "vertical") }
+  describe_list(likely_horizontal(horizontal), "horizontal")
+}
 
-  // The first values may go on rising, so the list ends with the last angle that could end one.
-  last = horizontal.find_last_where(angle => Symmetry.of_range(horizontal[0], angle) is not none)
-  describe_list(if last is some(at) { horizontal[..at + 1] } else { horizontal }, "horizontal")
+// Horizontal angles from 90 to 270 go on rising from vertical ones that end below 90.
+fn likely_vertical(numbers: [Word]) -> List<Angle> {
+  rising = rising_angles(numbers, 270)
+  if rising.last() == 270 and rising.find(90) is some(at) { return rising[..at] }
+  rising_angles(numbers, 180)
+}
+
+// The first values may go on rising, so the list ends with the last angle that could end one. A
+// circle that leaves out 360 ends one step short of it.
+fn likely_horizontal(rising: [Angle]) -> [Angle] {
+  for at, angle in reverse rising {
+    is_one_short = at > 0 and angle - rising[at - 1] == 360 - angle
+    if is_one_short or Symmetry.of_range(rising[0], angle) is not none { return rising[..at + 1] }
+  }
+
+  rising
 }
 
 fn describe_list(angles: [Angle], name: Str) -> Text {
