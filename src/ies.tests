@@ -88,3 +88,14 @@ test "any header comes through as it was spelled, and reads back the same" (seed
   expect written.strip_prefix(concat([unmarked, "TILT={setting}\r\n"])) is some(rest)
     and rest.words().list() == figures.bytes.words().list()
 }
+
+test "a wrong count of tilt angles is explained" {
+  expect read(
+    "TILT=INCLUDE\n1 2 0 45 90 1 .9 .8\n1 1000 1 3 1 1 2 0 0 0 1 1 9\n0 45 90 0 9 5 0"
+  ) fails Invalid {
+    details: [
+      "It declares 2 tilt angles, but seems to list 3, so all that follows may be misread.",
+    ],
+    ..,
+  }
+}
