@@ -99,3 +99,20 @@ test "a wrong count of tilt angles is explained" {
     ..,
   }
 }
+
+test "the tilt count is doubted just when it's wrong, wherever reading then stops" {
+  angles = each("0", "0 45", "0 45 90", "0 15 30 45 60 75 90", "0 45 90 135 180")
+  listed = angles.words().count()
+  table = angles + " {each(0.9, 1.0, 1.1)}".repeat(listed)
+  lamp = "1 1000 1 3 1 {each(1, 2)} 2 {each("0 0 0", "1 1 1")} 1 1 9 0 45 90 0 9 5"
+  for declared in 1..25 {
+    details = refusal_details("TILT=INCLUDE\n1 {declared} {table} {lamp}")
+    expect details.any(line => line.contains("tilt")) == (declared != listed)
+    expect details.any(line => line.contains("seems to list {listed},")) == (declared != listed)
+  }
+}
+
+fn refusal_details(text: Str) -> List<Text> {
+  _ = read(text) catch e { return e.details }
+  []
+}
