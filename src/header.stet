@@ -69,6 +69,17 @@ pub fn read(contents: [u8]) -> Sections {
   Sections { header, counts, body: rest }
 }
 
+// Returns the words from the start of the tilt table on, which are none unless it's included.
+pub fn tilt_words(contents: [u8]) -> List<Word> {
+  lines = split_lines(contents)
+  for at, line in lines {
+    setting = tilt_setting(line) else continue
+    return if is_included(setting) { words.split(lines[at + 1..], at + 2) } else { [] }
+  }
+
+  []
+}
+
 // Lines end with LF or CR LF, or with CR in a file that has no LF.
 fn split_lines(contents: [u8]) -> List<[u8]> {
   var text = contents.trim_end()
@@ -82,6 +93,8 @@ fn tilt_setting(line: [u8]) -> [u8]? {
   if name.trim() == "TILT".bytes { (try setting).trim() } else { none }
 }
 
+fn is_included(setting: [u8]) -> Bool { setting.equals_no_case_ascii("INCLUDE") }
+
 // Removes the tilt table from the start of `rest`, if the setting says that there's one.
 fn read_tilt(setting: [u8], edit rest: List<Word>) -> Tilt {
   if setting.is_empty() {
@@ -89,7 +102,7 @@ fn read_tilt(setting: [u8], edit rest: List<Word>) -> Tilt {
   }
 
   if setting.equals_no_case_ascii("NONE") { return :ignored }
-  if not setting.equals_no_case_ascii("INCLUDE") { return :in_file(setting) }
+  if not is_included(setting) { return :in_file(setting) }
 
   cut_short = Invalid { message: "the file ends inside its tilt table" }
   if rest.size < 2 { fail cut_short }

@@ -24,12 +24,21 @@ pub fn read(contents: [u8]) -> Fixture {
 
   claim never panics
 
-  sections = header.read(contents)
+  sections = header.read(contents) catch e { fail with_tilt_clues(e, contents) }
   grid = body.read(sections.counts, sections.body) catch e {
-    fail Invalid { ..e, details: e.details + mismatch.explain(sections.counts, sections.body) }
+    details = e.details + mismatch.explain(sections.counts, sections.body)
+    fail with_tilt_clues(Invalid { ..e, details }, contents)
   }
 
   Fixture { header: sections.header, grid }
+}
+
+// A wrong count of tilt angles shifts every later number, and so can be behind any refusal.
+fn with_tilt_clues(refusal: Invalid, contents: [u8]) -> Invalid {
+  Invalid {
+    ..refusal,
+    details: mismatch.explain_tilt(header.tilt_words(contents)) + refusal.details,
+  }
 }
 
 pub fn write(fixture: Fixture) -> List<u8> {

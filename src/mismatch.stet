@@ -29,6 +29,20 @@ pub fn explain(declared: Counts, numbers: [Word]) -> List<Text> {
   sentences
 }
 
+// A tilt table is the lamp's geometry, a count, the angles and a factor for each.
+pub fn explain_tilt(numbers: [Word]) -> List<Text> {
+  if numbers.size < 2 { return [] }
+  declared = numbers[1].whole() else return []
+  rising = rising_angles(numbers[2..], 180)
+
+  // Factors are close to 1, so they go on rising from a lone angle of 0.
+  listed = if rising.last() is some(last) and last < 2 { 1 } else { rising.size }
+  if listed == declared { return [] }
+
+  angles = declared.with_noun("tilt angle")
+  ["It declares {angles}, but seems to list {listed}, so all that follows may be misread."]
+}
+
 // Says whether the numbers start with valid lists of that many angles.
 fn has_angles(counts: Counts, numbers: [Word]) -> Bool {
   claim if result { counts.angles() + counts.values() <= Int.max_value() }
