@@ -57,6 +57,7 @@ command line or a file that can't be read, and 3 if `tidy` can't write its outpu
 - The result claims a symmetry only if the original's values match their mirror images, within that
   error.
 - With no floor, a direction that's listed or implied as 0 stays at 0.
+- The vertical range is the original's, and with `--unfold` the result is a full circle.
 - Brightness here means the exact linear interpolation, along both axes, of the four values around a
   direction. The code is proved against a separate definition of that, in src/bilinear.stet. Nothing
   is promised between the original's angles, or for a renderer that interpolates in another way.
@@ -85,7 +86,9 @@ The proofs don't cover running out of memory, or how long a run takes.
 **Only tested**
 - Splitting the text into a header and words, and turning each word into a number. So it's only
   tested that keywords, tilt data and lamp figures come through as they were spelled.
-- Reading the options, and explaining mismatches.
+- Reading the options, explaining mismatches, and which ranges of horizontal angles are valid.
+- That `read` and `save` in src/main.stet pass bytes from and to the file unchanged. The proofs are
+  about the bytes that the one returns and the other is given.
 - That the total light and the widths are right. They're compared with lamps worked by hand, and
   with a separate, plain renderer.
 - That the best symmetry is chosen, and no single further angle could be removed, unless the search

@@ -73,6 +73,9 @@ fn check(file: cli.FileOrDash) {
 spec fn keeps_rules(original: ies.Fixture, written: ies.Fixture, options: Tidy) -> Bool {
   chosen = Tolerance { error: options.error, floor: options.floor, peak: original.grid.peak() }
   written.header == original.header
+    and written.grid.vertical.first() == original.grid.vertical.first()
+    and written.grid.vertical.last() == original.grid.vertical.last()
+    and (not options.unfold or written.grid.symmetry is :asymmetric)
     and rules.keeps_error(original.grid, written.grid, chosen)
     and rules.has_symmetry(original.grid, written.grid.symmetry, chosen)
     and (options.floor > 0 or rules.keeps_dark(original.grid, written.grid))
@@ -130,6 +133,10 @@ fn tidy(file: cli.FileOrDash, options: Tidy) {
 }
 
 fn save(out: Path?, contents: [u8]) {
+  claim before io.save_or_print(destination, _) { destination == out }
+  claim if succeeds { io.save_or_print returned _ }
+  claim never uses files except [io.save_or_print]
+
   io.save_or_print(out, add => add(contents)) catch e {
     fail Failure { exit_code: cannot_write, message: e.unquoted() }
   }
@@ -162,6 +169,11 @@ fn would_overwrite(input: Input, destination: Path, written: [u8]) -> Bool {
 }
 
 fn read(file: cli.FileOrDash) -> Input {
+  // A named file's identity is never left out, since that would let `tidy` treat it as a pipe.
+  claim if succeeds and file.path() is some(named) {
+    last io.stat(asked) returned found and asked == named and result.stat == found
+  }
+
   read_input(file.path()) catch e {
     fail Failure { exit_code: cannot_start, message: e.unquoted() }
   }
