@@ -8,6 +8,15 @@
   file. The file is folded again where its values allow, unless `--unfold` is given.
 - **Should wrong counts be repaired?** They're explained, and the file is refused, since a wrong
   guess would put light in the wrong direction.
+- **Should a file be refused if rounding its numbers breaks the error?** The error is measured from
+  values rounded to 9 places, and at angles rounded to 6. So 6.1e-17, a program's way of writing 0,
+  becomes 0. But so does 4e-10, which is 3.6 cd with a multiplier of 9e9, and even `--error 0` rounds.
+  Refusing would keep the spec's rule to the letter, and turn away many generated files.
+- **Should a beam's width be measured through its peak?** It's measured in the 0-180 and 90-270
+  cuts. A narrow beam that's aimed between them is reported as dark, or by the width of its spill.
+- **May the written file be larger than the original?** If there's nothing to trim, it can be. Line
+  ends become CR LF, exponents are written out, and a circle that left out 360 gains that plane. The
+  alternative is to copy the original when it's smaller, untidy as it is.
 
 ## Rules that must always hold
 1. A file is only accepted, or written, if its number of brightness values equals its two angle
@@ -22,7 +31,7 @@
 
 ## Other rules
 - Angles are read to 6 decimal places, and values and the multiplier to 9, up to about 9.2 billion.
-  Further digits are rounded, and the error is measured from what was read.
+  A number with further digits is rounded, and then keeps about 16 significant ones at most.
 - Vertical angles may span any range within 0 to 180, but there must be two or more. The lamp is
   dark outside that range, and both of its ends are always kept.
 - Horizontal angles from 0 that end between 180 and 360 are a full circle. The plane at 0 is
@@ -39,4 +48,4 @@
   measured, going up the plane at 0 or 90 and down the opposite one.
 - If the input is piped, a copy of it counts as the original, and isn't overwritten either.
 - Output lines end with CR LF, and numbers wrap at 120 columns. A byte order mark and blanks at the
-  ends of lines are dropped. So a file with nothing to trim can grow by a few bytes.
+  ends of lines are dropped.

@@ -47,7 +47,8 @@ Widths are those of the brightest lobe in each of two vertical cuts. The beam en
 cut's peak, and the field at 10%.
 
 Either command reads standard input for `-`. The exit code is 1 for an invalid file, 2 for a wrong
-command line or a file that can't be read, and 3 if `tidy` can't write its output.
+command line or a file that can't be read, and 3 if `tidy` can't write its output. If `check`
+can't print its report the code is 101, and a closed pipe ends either command with 141.
 
 ## How sure it is
 
