@@ -1,22 +1,12 @@
 # Notes
 
 ## Open questions
-- **What is the chosen error a share of?** The spec doesn't say. It's a percentage of each value
-  here. A share of the peak would let a spotlight's dim surround change so much that the lamp's
-  total light could double, so that's a separate option, `--floor`, which is off by default.
-- **Should the written file stay unfolded?** The spec asks both for unfolding and for a smaller
-  file. The file is folded again where its values allow, unless `--unfold` is given.
-- **Should wrong counts be repaired?** They're explained, and the file is refused, since a wrong
-  guess would put light in the wrong direction.
 - **Should a file be refused if rounding its numbers breaks the error?** The error is measured from
   values rounded to 9 places, and at angles rounded to 6. So 6.1e-17, a program's way of writing 0,
   becomes 0. But so does 4e-10, which is 3.6 cd with a multiplier of 9e9, and even `--error 0` rounds.
   Refusing would keep the spec's rule to the letter, and turn away many generated files.
 - **Should a beam's width be measured through its peak?** It's measured in the 0-180 and 90-270
   cuts. A narrow beam that's aimed between them is reported as dark, or by the width of its spill.
-- **May the written file be larger than the original?** If there's nothing to trim, it can be. Line
-  ends become CR LF, exponents are written out, and a circle that left out 360 gains that plane. The
-  alternative is to copy the original when it's smaller, untidy as it is.
 
 ## Rules that must always hold
 1. A file is only accepted, or written, if its number of brightness values equals its two angle
@@ -30,6 +20,10 @@
 6. My original is never overwritten, and a run that fails never leaves half a file.
 
 ## Other rules
+- The error is a share of each value, and the floor is separate.
+- The written file is folded, unless `--unfold` is given.
+- Wrong counts are explained and refused, and never repaired.
+- A file with nothing to trim may grow. It's always written in the tidy form, and never copied.
 - Angles are read to 6 decimal places, and values and the multiplier to 9, up to about 9.2 billion.
   A number with further digits is rounded, and then keeps about 16 significant ones at most.
 - Vertical angles may span any range within 0 to 180, but there must be two or more. The lamp is

@@ -33,6 +33,10 @@ removes the angles that a renderer's linear interpolation can stand in for.
 If a file hardly shrinks, try a small floor. Rounding or noise in the dimmest values, such as 7.8
 beside 7.9, can be enough to rule out a symmetry. The summary goes to standard error.
 
+A file with nothing to trim may grow, since it's always written in the tidy form, and never copied.
+Line ends become CR LF, exponents in angles and values are written out, and a full circle that left
+out 360 gains that plane.
+
 ## Check files
 
 `check` prints the light, beam and counts of each file that you name, or explains what's wrong.
