@@ -64,6 +64,46 @@ test "check explains a bad file, and carries on" with scenarios {
   })
 }
 
+// Its beam points between the 0-180 and 90-270 cuts.
+const aimed = """
+  IESNA:LM-63-2002
+  TILT=NONE
+  1 -1 1 4 5 1 2 0 0 0
+  1 1 10
+  0 30 60 90
+  0 45 90 135 180
+  0 0 0 0
+  0 1000 0 0
+  0 0 0 0
+  0 0 0 0
+  0 0 0 0
+  """
+
+const aimed_report = """
+  aimed.ies
+    symmetry             mirrored in the 0-180 plane
+    vertical angles      4
+    horizontal angles    5
+    brightness values    20
+    peak                 1000.0 cd
+    peak direction       45 horizontal, 30 vertical
+    total light          401.9 lm
+    beam width 0-180     dark
+    beam width 90-270    dark
+    beam width at peak   30.0 deg
+    field width 0-180    dark
+    field width 90-270   dark
+    field width at peak  54.0 deg
+
+  """
+
+test "check says where an aimed beam points, and how wide it is" with scenarios {
+  with_tool(() => {
+    write_file("aimed.ies", aimed)
+    expect run_command("check aimed.ies") == CommandResult { stdout: aimed_report }
+  })
+}
+
 const tidy_oval = """
   IESNA:LM-63-2002
   [MANUFAC] Example
