@@ -5,8 +5,6 @@
   values rounded to 9 places, and at angles rounded to 6. So 6.1e-17, a program's way of writing 0,
   becomes 0. But so does 4e-10, which is 3.6 cd with a multiplier of 9e9, and even `--error 0` rounds.
   Refusing would keep the spec's rule to the letter, and turn away many generated files.
-- **Should a beam's width be measured through its peak?** It's measured in the 0-180 and 90-270
-  cuts. A narrow beam that's aimed between them is reported as dark, or by the width of its spill.
 
 ## Rules that must always hold
 1. A file is only accepted, or written, if its number of brightness values equals its two angle
@@ -18,6 +16,8 @@
 4. Unless I set a floor, a direction that was dark stays dark.
 5. My keywords, tilt data and lamp figures come through unchanged.
 6. My original is never overwritten, and a run that fails never leaves half a file.
+7. If any value is above 0, the direction that's reported has the lamp's largest value, and neither
+   width at the peak is "dark".
 
 ## Other rules
 - The error is a share of each value, and the floor is separate.
@@ -39,7 +39,9 @@
 - Reported candelas and lumens include the multiplier, but no ballast or tilt factor. A tilt file is
   never opened or copied.
 - A value that's exactly at a width's edge is inside the lobe. Of equally bright lobes, the first is
-  measured, going up the plane at 0 or 90 and down the opposite one.
+  measured, going up the plane at 0, 90 or the peak, and down the opposite one.
+- A file's planes at 0 and 360 may differ. The peak can then be at 360, and the plane opposite 180
+  is the one at 0.
 - If the input is piped, a copy of it counts as the original, and isn't overwritten either.
 - Output lines end with CR LF, and numbers wrap at 120 columns. A byte order mark and blanks at the
   ends of lines are dropped.

@@ -13,11 +13,14 @@ smaller copies that stay within an error that you choose. Build it with
       horizontal angles    17 -> 5
       brightness values    1241 -> 125
       peak                 1200.0 cd
+      peak direction       0 horizontal, 0 vertical
       total light          1205.6 lm -> 1204.9 lm
       beam width 0-180     42.6 deg -> 42.7 deg
       beam width 90-270    54.5 deg
+      beam width at peak   42.6 deg -> 42.7 deg
       field width 0-180    102.1 deg -> 102.2 deg
       field width 90-270   114.5 deg -> 114.8 deg
+      field width at peak  102.1 deg -> 102.2 deg
       bytes                6735 -> 986
 
 `tidy` unfolds the symmetry that the file implies, folds it again as far as its values allow, and
@@ -47,8 +50,13 @@ out 360 gains that plane.
       With the angles that makes 20 numbers, but it has 17.
       The data exactly fits 5 vertical x 2 horizontal angles, so the vertical count may be wrong.
 
-Widths are those of the brightest lobe in each of two vertical cuts. The beam ends at 50% of the
-cut's peak, and the field at 10%.
+The peak direction is the pair of listed angles that has the largest value. A tie goes to the lowest
+horizontal angle, and then to the lowest vertical one.
+
+The 0-180 and 90-270 widths are those of the brightest lobe in each of those vertical cuts. The
+widths at the peak are those of the peak's own lobe, in the cut made of its plane and the opposite
+one, which may come from symmetry or interpolation. The beam ends at 50% of the cut's peak, and the
+field at 10%. A cut with no light is `dark`, and so is the direction if every value is 0.
 
 Either command reads standard input for `-`. The exit code is 1 for an invalid file, 2 for a wrong
 command line or a file that can't be read, and 3 if `tidy` can't write its output. If `check`
@@ -77,6 +85,8 @@ can't print its report the code is 101, and a closed pipe ends either command wi
   sizes, and one valid brightness for each pair. The table holds those numbers in their order, and
   adds nothing but the plane at 360 that closes a circle. No contents make the reader panic.
 - The search for a smaller table ends with an answer for every table, and never panics.
+- If any value is above 0, the peak direction has the lamp's largest value, with ties settled as
+  above, and there are both widths at the peak. If every value is 0, there's none of the three.
 - Multiplying all of a lamp's values by one positive number leaves its widths exactly the same, as
   long as the new values fit in 9 decimal places. Measuring a width never panics.
 
@@ -96,6 +106,7 @@ The proofs don't cover running out of memory, or how long a run takes.
   about the bytes that the one returns and the other is given.
 - That the total light and the widths are right. They're compared with lamps worked by hand, and
   with a separate, plain renderer.
+- That the report puts each figure in its row, and says `dark` just where there is none.
 - That the best symmetry is chosen, and no single further angle could be removed, unless the search
   stops at its limit of 50 rounds. The file isn't always the smallest possible.
 - That a round of the search takes little more than linear time.

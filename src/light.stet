@@ -5,10 +5,52 @@ import ./ies { Fixture }
 import ./grid { Grid }
 import ./units { Angle, Brightness, Degrees }
 
-part proofs/light
+part proofs/light, proofs/peak
 
 pub fn peak_candelas(fixture: Fixture) -> F64 {
   F64(fixture.grid.peak()) * F64(fixture.header.multiplier)
+}
+
+pub data Direction { horizontal: Angle, vertical: Angle }
+
+// Returns the listed angles that have the largest value, or none if the lamp is dark.
+pub fn peak_direction(grid: Grid) -> Direction? {
+  claim (result is none) == is_dark(grid)
+  claim if result is some(direction) { is_brightest(grid, direction) }
+  claim never panics
+
+  peak = grid.peak()
+  if peak == 0 { return none }
+  at = grid.planes.find_where(plane => plane.has(peak)) else panic("a plane has the peak")
+  row = grid.planes[at].find(peak) else panic("this plane has the peak")
+  Direction { horizontal: grid.horizontal[at], vertical: grid.vertical[row] }
+}
+
+spec fn is_dark(grid: Grid) -> Bool {
+  every plane in grid.planes {
+    every value in plane { value == 0 }
+  }
+}
+
+spec fn is_brightest(grid: Grid, direction: Direction) -> Bool {
+  any at, around in grid.horizontal {
+    any row, up in grid.vertical {
+      around == direction.horizontal and up == direction.vertical and is_first_peak(grid, at, row)
+    }
+  }
+}
+
+// No value is larger. Both axes rise, so a tie goes to the lowest horizontal angle, and then to the
+// lowest vertical one.
+spec fn is_first_peak(grid: Grid, peak_at: Size, peak_row: Size) -> Bool {
+  require peak_at < grid.horizontal.size and peak_row < grid.vertical.size
+
+  peak = grid.planes[peak_at][peak_row]
+  every at, plane in grid.planes {
+    every row, value in plane {
+      if at < peak_at or (at == peak_at and row < peak_row) { value < peak } else { value <= peak }
+    }
+  }
 }
 
 // Integrates the interpolated brightness over the sphere.
@@ -47,9 +89,13 @@ fn mean(angles: [Angle], values: [F64]) -> F64 {
 }
 
 // A vertical slice through the lamp, made of two opposite planes.
-pub table Cut | front: Angle | back: Angle {
-  along       | 0            | 180
-  across      | 90           | 270
+pub data Cut { front: Angle }
+
+pub const along = Cut { front: 0 }
+pub const across = Cut { front: 90 }
+
+pub fn Cut.back(self) -> Angle {
+  if @front < 180 { @front + 180 } else { @front - 180 }
 }
 
 // A width is measured where the brightness falls below the cut's peak over this divisor.
@@ -66,6 +112,34 @@ pub fn width(grid: Grid, cut: Cut, edge: Edge) -> Degrees? {
   lobe_width(outline(grid, cut), edge)
 }
 
+// Returns the width of the peak's own lobe, or none if the lamp is dark.
+pub fn width_at_peak(grid: Grid, edge: Edge) -> Degrees? {
+  claim (result is none) == is_dark(grid)
+  claim never panics
+
+  direction = try peak_direction(grid)
+  width(grid, Cut { front: direction.horizontal }, edge)
+}
+
+// A width at the peak is measured outward from the peak itself, even if other lobes are as bright.
+pub proof fn the_peaks_own_lobe_is_measured(grid: Grid, direction: Direction, edge: Edge) {
+  require peak_direction(grid) == direction
+
+  spec points = outline(grid, Cut { front: direction.horizontal })
+  claim width_at_peak(grid, edge) == lobe_width(points, edge)
+  claim points[find_peak(points)].angle == direction.vertical
+
+  prove every at in 0..grid.horizontal.size {
+    every row in 0..grid.vertical.size {
+      if grid.horizontal[at] == direction.horizontal and is_first_peak(grid, at, row) {
+        points[find_peak(points)].angle == grid.vertical[row]
+      }
+    }
+  } by {
+    the_peak_comes_first(grid, at, row)
+  }
+}
+
 // Scaling a lamp by any ratio leaves its widths exactly as they were.
 pub proof fn scaling_keeps_widths(a: Grid, b: Grid, ratio: Ratio, cut: Cut, edge: Edge) {
   require ratio.scales_grid(a, b)
@@ -73,6 +147,17 @@ pub proof fn scaling_keeps_widths(a: Grid, b: Grid, ratio: Ratio, cut: Cut, edge
 
   outlines_scale(a, b, ratio, cut)
   scaling_keeps_lobes(outline(a, cut), outline(b, cut), ratio, edge)
+}
+
+pub proof fn scaling_keeps_the_peak(a: Grid, b: Grid, ratio: Ratio, edge: Edge) {
+  require ratio.scales_grid(a, b)
+  claim peak_direction(a) == peak_direction(b)
+  claim width_at_peak(a, edge) == width_at_peak(b, edge)
+
+  peaks_scale(a, b, ratio)
+  if peak_direction(a) is some(direction) {
+    scaling_keeps_widths(a, b, ratio, Cut { front: direction.horizontal }, edge)
+  }
 }
 
 pub data Ratio { times: Int, over: Int } where times > 0 and over > 0
@@ -165,7 +250,7 @@ fn outline(grid: Grid, cut: Cut) -> List<Point> {
   claim never panics
 
   proof axis.is_short(grid.vertical)
-  (front, back) = (grid.locate_plane(cut.front), grid.locate_plane(cut.back))
+  (front, back) = (grid.locate_plane(cut.front), grid.locate_plane(cut.back()))
 
   // Multiplying each side by the other's weight gives them a common denominator.
   up = side(grid, front, back.total_weight())

@@ -21,11 +21,14 @@ const oval_report = """
     horizontal angles    5
     brightness values    20
     peak                 400.0 cd
+    peak direction       0 horizontal, 0 vertical
     total light          842.1 lm
     beam width 0-180     40.1 deg
     beam width 90-270    130.0 deg
+    beam width at peak   40.1 deg
     field width 0-180    72.0 deg
     field width 90-270   170.0 deg
+    field width at peak  72.0 deg
 
   """
 

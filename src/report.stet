@@ -1,8 +1,7 @@
 // What the commands tell the user.
-import ./grid { Grid }
 import ./ies { Fixture }
-import ./light { Cut, Edge }
-import ./units { plain }
+import ./light { Direction, Edge }
+import ./units { Degrees, plain }
 
 data Row { label: Text, value: Text }
 
@@ -28,23 +27,36 @@ fn facts(fixture: Fixture) -> List<Row> {
     Row { label: "horizontal angles", value: "{grid.horizontal.size}" },
     Row { label: "brightness values", value: "{grid.value_count()}" },
     Row { label: "peak", value: "{light.peak_candelas(fixture).to_fixed(1)} cd" },
+    direction_row(light.peak_direction(grid)),
     Row { label: "total light", value: "{light.lumens(fixture).to_fixed(1)} lm" },
   ]
   for edge in Edge.all {
-    for cut in Cut.all { rows.push(width_row(grid, cut, edge)) }
+    for cut in [light.along, light.across] {
+      planes = "{plain(cut.front)}-{plain(cut.back())}"
+      rows.push(width_row(edge, planes, light.width(grid, cut, edge)))
+    }
+
+    rows.push(width_row(edge, "at peak", light.width_at_peak(grid, edge)))
   }
 
   rows
 }
 
-fn width_row(grid: Grid, cut: Cut, edge: Edge) -> Row {
+fn direction_row(direction: Direction?) -> Row {
   Row {
-    label: "{edge.name} width {plain(cut.front)}-{plain(cut.back)}",
-    value: if light.width(grid, cut, edge) is some(degrees) {
-      "{F64(degrees).to_fixed(1)} deg"
+    label: "peak direction",
+    value: if direction is some(angles) {
+      "{plain(angles.horizontal)} horizontal, {plain(angles.vertical)} vertical"
     } else {
       "dark"
     },
+  }
+}
+
+fn width_row(edge: Edge, place: Str, width: Degrees?) -> Row {
+  Row {
+    label: "{edge.name} width {place}",
+    value: if width is some(degrees) { "{F64(degrees).to_fixed(1)} deg" } else { "dark" },
   }
 }
 

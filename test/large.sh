@@ -17,4 +17,5 @@ cat summary
 grep -q 'none -> the same all around' summary
 grep -q 'total light  *3141.6 lm' summary
 grep -q 'beam width 0-180  *120.0 deg' summary
+grep -q 'beam width at peak  *120.0 deg' summary
 [ "$(wc -c < small.ies)" -lt 300 ]

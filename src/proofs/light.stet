@@ -9,13 +9,21 @@ spec fn Ratio.scales_point(self, from: Point, to: Point) -> Bool {
   from.angle == to.angle and @scales(from.value, to.value)
 }
 
+proof fn peaks_scale(a: Grid, b: Grid, ratio: Ratio) {
+  require ratio.scales_grid(a, b)
+  claim ratio.scales(a.peak().units, b.peak().units)
+  claim every at, plane in a.planes {
+    every row, value in plane { (value == a.peak()) == (b.planes[at][row] == b.peak()) }
+  }
+}
+
 proof fn outlines_scale(a: Grid, b: Grid, ratio: Ratio, cut: Cut) {
   require ratio.scales_grid(a, b)
   claim ratio.scales_points(outline(a, cut), outline(b, cut))
 
   prove a.symmetry == b.symmetry
 
-  (front, back) = (a.locate_plane(cut.front), a.locate_plane(cut.back))
+  (front, back) = (a.locate_plane(cut.front), a.locate_plane(cut.back()))
   sides_scale(a, b, ratio, front, back.total_weight())
   sides_scale(a, b, ratio, back, front.total_weight())
 }
