@@ -156,6 +156,34 @@ test "a refused run changes no file" with scenarios {
   })
 }
 
+fn downlight(multiplier: Str, values: Str) -> Text {
+  "IESNA:LM-63-2002\nTILT=NONE\n1 -1 {multiplier} 3 1 1 2 0 0 0\n1 1 10\n0 45 90\n0\n{values}\n"
+}
+
+test "both commands refuse a multiplier above a million" with scenarios {
+  with_tool(() => {
+    for multiplier in ["9e9", "1000000.5"] {
+      write_file("tiny.ies", downlight(multiplier, "4e-10 2e-10 0"))
+      stderr = "iesnorm: tiny.ies: line 3: expected a multiplier from 0.000000001 to 1,000,000, "
+        + "but found \"{multiplier}\"\n"
+      for command in ["tidy tiny.ies", "tidy tiny.ies -o out.ies", "check tiny.ies"] {
+        expect run_command(command) == CommandResult { exit_code: 1, stderr }
+      }
+    }
+
+    expect read_file("out.ies") is none
+  })
+}
+
+test "a multiplier of exactly a million is accepted, and values are still rounded" with scenarios {
+  with_tool(() => {
+    run = run_command("tidy -", input: downlight("1e6", "0.001 0.0007 6.1e-17"))
+    expect run.exit_code == 0
+    expect run.stdout == downlight("1e6", "0.001 0.0007 0").replace("\n", "\r\n")
+    expect run.stderr.contains("  peak direction       0 horizontal, 0 vertical\n")
+  })
+}
+
 test "an original that's piped in isn't overwritten" with scenarios {
   with_tool(() => {
     expect run_command("tidy - -o oval.ies", input: oval)
