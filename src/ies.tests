@@ -89,6 +89,36 @@ test "any header comes through as it was spelled, and reads back the same" (seed
     and rest.words().list() == figures.bytes.words().list()
 }
 
+// Spells the number whole.fraction, often with its point moved and an exponent to make up for that.
+fn random_spelling(edit rng: random.Rng, whole: Int, fraction: Str) -> Text {
+  prefix = ["", "+", "00"][rng.below(3)]
+  if rng.chance(0.3) { return "{prefix}{whole}.{fraction}" }
+
+  digits = "{whole}{fraction}"
+  point = rng.below(digits.size + 1)
+  exponent = digits.size - fraction.size - point
+  marker = ["e", "E"][rng.below(2)] + if exponent < 0 { "-" } else { "+" }
+  "{prefix}{digits[..point]}.{digits[point..]}{marker}{exponent.abs().zero_pad(rng.below(5))}"
+}
+
+test "only multipliers up to a million pass, so rounding loses 0.0005 cd at most" (seed: u32) {
+  var rng = random.new(seed)
+  whole = [999_999, 1_000_000, 1 + rng.below(10.pow(rng.below(13)))][rng.below(3)]
+  fraction = ["0", "9"][rng.below(2)].repeat(rng.below(25)) + ["", "1", "5"][rng.below(3)]
+  is_allowed = whole < 1_000_000 or (whole == 1_000_000 and fraction.count("0") == fraction.size)
+
+  multiplier = random_spelling(edit rng, whole, fraction)
+  value = rng.float() / 10.0.powi(rng.below(13))
+  fixture = read("TILT=NONE\n1 -1 {multiplier} 2 1 1 2 0 0 0 1 1 9 0 90 0 {value} 0") catch e {
+    expect not is_allowed
+    expect ["multiplier", multiplier[..], "1,000,000"].all(part => e.message.contains(part))
+    return
+  }
+
+  expect (F64(fixture.grid.peak()) - value).abs() * F64(fixture.header.multiplier) < 0.000_500_001
+  expect is_allowed
+}
+
 test "a wrong count of tilt angles is explained" {
   expect read(
     "TILT=INCLUDE\n1 2 0 45 90 1 .9 .8\n1 1000 1 3 1 1 2 0 0 0 1 1 9\n0 45 90 0 9 5 0"

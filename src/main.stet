@@ -73,6 +73,7 @@ fn check(file: cli.FileOrDash) {
 spec fn keeps_rules(original: ies.Fixture, written: ies.Fixture, options: Tidy) -> Bool {
   chosen = Tolerance { error: options.error, floor: options.floor, peak: original.grid.peak() }
   written.header == original.header
+    and written.header.multiplier <= 1_000_000
     and written.grid.vertical.first() == original.grid.vertical.first()
     and written.grid.vertical.last() == original.grid.vertical.last()
     and (not options.unfold or written.grid.symmetry is :asymmetric)
