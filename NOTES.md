@@ -1,16 +1,13 @@
 # Notes
 
 ## Open questions
-- **Should a file be refused if rounding its numbers breaks the error?** The error is measured from
-  values rounded to 9 places, and at angles rounded to 6. So 6.1e-17, a program's way of writing 0,
-  becomes 0. But so does 4e-10, which is 3.6 cd with a multiplier of 9e9, and even `--error 0` rounds.
-  Refusing would keep the spec's rule to the letter, and turn away many generated files.
+None.
 
 ## Rules that must always hold
 1. A file is only accepted, or written, if its number of brightness values equals its two angle
    counts multiplied together.
 2. At every angle of my original, including those that its symmetry implies, the written file is
-   within the error that I chose.
+   within the error that I chose, measured from my values rounded to 9 places.
 3. The written file claims a symmetry only if my original's values match their mirror images,
    within that error.
 4. Unless I set a floor, a direction that was dark stays dark.
@@ -18,14 +15,17 @@
 6. My original is never overwritten, and a run that fails never leaves half a file.
 7. If any value is above 0, the direction that's reported has the lamp's largest value, and neither
    width at the peak is "dark".
+8. No file is accepted or written with a multiplier above 1,000,000.
 
 ## Other rules
 - The error is a share of each value, and the floor is separate.
 - The written file is folded, unless `--unfold` is given.
 - Wrong counts are explained and refused, and never repaired.
 - A file with nothing to trim may grow. It's always written in the tidy form, and never copied.
-- Angles are read to 6 decimal places, and values and the multiplier to 9, up to about 9.2 billion.
-  A number with further digits is rounded, and then keeps about 16 significant ones at most.
+- Angles are read to 6 decimal places, and values and the multiplier to 9. Values go up to about
+  9.2 billion. A number with further digits is rounded, and then keeps about 16 significant ones at
+  most.
+- The multiplier's limit applies before it's rounded, so 1000000.0000000001 is refused.
 - Vertical angles may span any range within 0 to 180, but there must be two or more. The lamp is
   dark outside that range, and both of its ends are always kept.
 - Horizontal angles from 0 that end between 180 and 360 are a full circle. The plane at 0 is

@@ -33,6 +33,10 @@ removes the angles that a renderer's linear interpolation can stand in for.
 | `--unfold` | Writes the full circle and claims no symmetry, which may make the file larger. |
 | `-o`, `--out PATH` | Where to write, in place of standard output. It can't be the original. |
 
+The error is measured from values rounded to 9 decimal places, so 6.1e-17 reads as 0, even with
+`--error 0`. Both commands refuse a file whose multiplier is above 1,000,000 as invalid, so a value
+that's rounded to 0 was at most 0.0005 cd.
+
 If a file hardly shrinks, try a small floor. Rounding or noise in the dimmest values, such as 7.8
 beside 7.9, can be enough to rule out a symmetry. The summary goes to standard error.
 
@@ -84,6 +88,7 @@ can't print its report the code is 101, and a closed pipe ends either command wi
 - Once the header is read, a file is accepted just when it has valid lists of angles of the declared
   sizes, and one valid brightness for each pair. The table holds those numbers in their order, and
   adds nothing but the plane at 360 that closes a circle. No contents make the reader panic.
+- No file is accepted or written whose multiplier, read to 9 places, is above 1,000,000.
 - The search for a smaller table ends with an answer for every table, and never panics.
 - If any value is above 0, the peak direction has the lamp's largest value, with ties settled as
   above, and there are both widths at the peak. If every value is 0, there's none of the three.
@@ -101,6 +106,8 @@ The proofs don't cover running out of memory, or how long a run takes.
 **Only tested**
 - Splitting the text into a header and words, and turning each word into a number. So it's only
   tested that keywords, tilt data and lamp figures come through as they were spelled.
+- That a multiplier up to the limit is accepted, and that one is refused if it's only above the
+  limit beyond its ninth place.
 - Reading the options, explaining mismatches, and which ranges of horizontal angles are valid.
 - That `read` and `save` in src/main.stet pass bytes from and to the file unchanged. The proofs are
   about the bytes that the one returns and the other is given.

@@ -13,8 +13,11 @@ pub data Header {
   lamps: List<Text>,  // their number, the lumens of each, and the multiplier
   dimensions: List<Text>,  // the unit, width, length and height
   power: List<Text>,  // the ballast factor, a field that differs between editions, and the watts
-  multiplier: Amount,
+  multiplier: Multiplier,
 }
+
+// Values are rounded to 9 places, and the multiplier magnifies that, to 0.0005 cd at this limit.
+pub type Multiplier = Amount where 0 < it <= 1_000_000
 
 pub type Count = Int where it >= 1
 pub data Counts { vertical: Count, horizontal: Count }
@@ -127,9 +130,21 @@ fn check_type(word: Word) {
   }
 }
 
-fn read_multiplier(word: Word) -> Amount {
-  if word.amount() is some(multiplier) and multiplier > 0 { return multiplier }
-  fail word.is_not("a multiplier from 0.000000001 to 9 billion")
+fn read_multiplier(word: Word) -> Multiplier {
+  if word.amount() is some(amount)
+      and Multiplier.of(amount) is some(multiplier)
+      and not rounds_down_to_a_million(word) {
+    return multiplier
+  }
+
+  // It's quoted in full, since its last digit or its exponent may be what's wrong.
+  fail word.is_not("a multiplier from 0.000000001 to 1,000,000", max_bytes: word.text.size)
+}
+
+// A multiplier is written out as it was spelled, so 1000000.0000000001 has to count as too large.
+fn rounds_down_to_a_million(word: Word) -> Bool {
+  digits = word.text.lower_ascii().cut('e').0.filter(byte => byte is '1'..='9')
+  word.amount() == 1_000_000 and digits.size > 1 and digits[0] == '1'
 }
 
 fn read_count(word: Word, what: Str) -> Count {

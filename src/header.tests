@@ -49,5 +49,19 @@ test "a wrong figure is named" {
   expect refusal("TILT=NONE\n1 1 1 3 0 1 2 0 0 0 1 1 5")
     == `line 2: expected a count of horizontal angles, but found "0"`
   expect refusal("TILT=NONE\n1 1 0 3 1 1 2 0 0 0 1 1 5")
-    == `line 2: expected a multiplier from 0.000000001 to 9 billion, but found "0"`
+    == `line 2: expected a multiplier from 0.000000001 to 1,000,000, but found "0"`
+}
+
+test "the multiplier's limit applies before it's rounded" {
+  allowed = each("1000000", "1000000.000000000000", "999999.99999999999999", "1E0006")
+  expect read("TILT=NONE\n{figures.replace("2.50", allowed)}").header.multiplier == 1_000_000
+
+  over = each("1000000.000000001", "1000000.00000000000001", "1.00000000000000000001e6", "1e10")
+  expect refusal("TILT=NONE\n{figures.replace("2.50", over)}")
+    == "line 2: expected a multiplier from 0.000000001 to 1,000,000, but found \"{over}\""
+}
+
+test "a long multiplier is quoted in full" {
+  long = "004828543129880000000000.0000000000001e-010"
+  expect refusal("TILT=NONE\n{figures.replace("2.50", long)}").ends_with("found \"{long}\"")
 }

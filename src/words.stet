@@ -23,8 +23,8 @@ pub fn split(lines: [[u8]], first_line: Int) -> List<Word> {
 }
 
 // Builds a message such as `line 4: expected a number, but found "x"`.
-pub fn Word.is_not(self, expected: Str) -> Invalid {
-  shown = printf.replace_control_chars(@text.first_items(max_quoted_bytes).utf8_lossy())
+pub fn Word.is_not(self, expected: Str, max_bytes: Size = max_quoted_bytes) -> Invalid {
+  shown = printf.replace_control_chars(@text.first_items(max_bytes).utf8_lossy())
   Invalid { message: "line {@line}: expected {expected}, but found \"{shown}\"" }
 }
 
