@@ -25,7 +25,8 @@ None.
 - Angles are read to 6 decimal places, and values and the multiplier to 9. Values go up to about
   9.2 billion. A number with further digits is rounded, and then keeps about 16 significant ones at
   most.
-- The multiplier's limit applies before it's rounded, so 1000000.0000000001 is refused.
+- The multiplier's limit applies before it's rounded, so 1000000.0000000001 is refused. Any word
+  beyond about 1e308, even the multiplier, is refused as not being a number.
 - Vertical angles may span any range within 0 to 180, but there must be two or more. The lamp is
   dark outside that range, and both of its ends are always kept.
 - Horizontal angles from 0 that end between 180 and 360 are a full circle. The plane at 0 is

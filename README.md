@@ -91,7 +91,8 @@ can't print its report the code is 101, and a closed pipe ends either command wi
 - No file is accepted or written whose multiplier, read to 9 places, is above 1,000,000.
 - The search for a smaller table ends with an answer for every table, and never panics.
 - If any value is above 0, the peak direction has the lamp's largest value, with ties settled as
-  above, and there are both widths at the peak. If every value is 0, there's none of the three.
+  above, and both widths at the peak exist and are measured from that direction. If every value is
+  0, none of the three exists.
 - Multiplying all of a lamp's values by one positive number leaves its widths exactly the same, as
   long as the new values fit in 9 decimal places. Measuring a width never panics.
 
