@@ -1,7 +1,10 @@
 # Notes
 
 ## Open questions
-None.
+1. `library` never follows a link, yet a linked folder gets a row. May it ask what kind of thing a
+   link leads to? It does, and opens nothing there. Otherwise every link would need a row, even one
+   to a catalog.
+2. Is a tilt file whose name begins with a dot passed over? It's copied if a lamp names it.
 
 ## Rules that must always hold
 1. A file is only accepted, or written, if its number of brightness values equals its two angle
@@ -16,6 +19,10 @@ None.
 7. If any value is above 0, the direction that's reported has the lamp's largest value, and neither
    width at the peak is "dark".
 8. No file is accepted or written with a multiplier above 1,000,000.
+9. `library` changes nothing in SOURCE, and writes no file outside DEST.
+10. Every lamp that `library` writes is whole, is just what `tidy` would write, and has its tilt file
+    beside it, even if the run is cut short.
+11. No brightness at an original angle moves by more than its row says, measured as in rule 2.
 
 ## Other rules
 - The error is a share of each value, and the floor is separate.
@@ -37,8 +44,8 @@ None.
 - Written values are the original's own, never averages. The exception is a plane at the end of a
   symmetry's range that wasn't measured, which is interpolated and rounded. If that rounding would
   exceed the error, the symmetry isn't used.
-- Reported candelas and lumens include the multiplier, but no ballast or tilt factor. A tilt file is
-  never opened or copied.
+- Reported candelas and lumens include the multiplier, but no ballast or tilt factor. Only
+  `library` opens a tilt file, and it doesn't check what's in it.
 - A value that's exactly at a width's edge is inside the lobe. Of equally bright lobes, the first is
   measured, going up the plane at 0, 90 or the peak, and down the opposite one.
 - A file's planes at 0 and 360 may differ. The peak can then be at 360, and the plane opposite 180
@@ -46,3 +53,18 @@ None.
 - If the input is piped, a copy of it counts as the original, and isn't overwritten either.
 - Output lines end with CR LF, and numbers wrap at 120 columns. A byte order mark and blanks at the
   ends of lines are dropped.
+
+## Other rules of `library`
+- A link gets a row if it's named like a lamp, or leads to a folder. A pipe or a device that's named
+  like a lamp is `unreadable`, and a real folder with such a name is entered.
+- SOURCE and DEST may themselves be links. If it can't be told whether they overlap, as for
+  `missing/../out`, the exit code is 2. If DEST is a file or can't be made, its lamps are
+  `unwritable`. DEST is only made once there's a lamp to write.
+- A lamp with several faults gets the first of `unreadable`, `invalid`, `no-tilt` and `unwritable`.
+- A tilt file can't be a link, and its name can't end in `.ies` in any letter case.
+- The tilt file is saved before its lamp, and stays if saving the lamp then fails.
+- A dry run says `unwritable` if a link, a file or a folder is in the way. It doesn't foresee a
+  refused permission or a full disk.
+- A dark lamp's beam is `dark`. A name is printed as its own bytes, and CR counts as a line break.
+- The total bytes are those of the rows that have figures, including `current` and `planned` ones.
+- If the report can't be printed, the run stops there with exit code 3.
