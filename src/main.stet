@@ -3,10 +3,9 @@ import cli
 import io
 import printf
 import ./ies
-import ./reduce { reduce }
 import ./report
-import ./rules
-import ./tolerance { Percent, Tolerance }
+import ./tidying { Settings, keeps_rules }
+import ./tolerance { Percent }
 import ./words { Invalid }
 
 // Checks and shrinks type C IES photometric files. A FILE of - is standard input.
@@ -70,18 +69,6 @@ fn check(file: cli.FileOrDash) {
   Console.print("{name_of(file)}\n{report.describe(fixture)}")
 }
 
-spec fn keeps_rules(original: ies.Fixture, written: ies.Fixture, options: Tidy) -> Bool {
-  chosen = Tolerance { error: options.error, floor: options.floor, peak: original.grid.peak() }
-  written.header == original.header
-    and written.header.multiplier <= 1_000_000
-    and written.grid.vertical.first() == original.grid.vertical.first()
-    and written.grid.vertical.last() == original.grid.vertical.last()
-    and (not options.unfold or written.grid.symmetry is :asymmetric)
-    and rules.keeps_error(original.grid, written.grid, chosen)
-    and rules.has_symmetry(original.grid, written.grid.symmetry, chosen)
-    and (options.floor > 0 or rules.keeps_dark(original.grid, written.grid))
-}
-
 spec fn spares_original(source: Input, destination: Path, written: [u8]) -> Bool {
   last io.stat(asked) returned found
     and asked == destination
@@ -99,12 +86,14 @@ spec fn spares_original(source: Input, destination: Path, written: [u8]) -> Bool
 }
 
 fn tidy(file: cli.FileOrDash, options: Tidy) {
+  spec chosen = Settings { error: options.error, floor: options.floor, unfold: options.unfold }
+
   // The rules hold between the bytes that were read and the bytes that are saved.
   claim before save(_, contents) {
     last read returned source
       and ies.read(source.contents) returns given
       and ies.read(contents) returns saved
-      and keeps_rules(given, saved, options)
+      and keeps_rules(given, saved, chosen)
   }
 
   // Wherever it writes, it has just looked there, and found that the original won't be harmed.
@@ -117,19 +106,13 @@ fn tidy(file: cli.FileOrDash, options: Tidy) {
 
   input = read(file)
   original = parse(file, input.contents)
-  tolerance = Tolerance { error: options.error, floor: options.floor, peak: original.grid.peak() }
-  grid = reduce(original.grid, if options.unfold { :unfolded } else { :folded }, tolerance)
-  reduced = ies.Fixture { header: original.header, grid }
-
-  // Reading the bytes back makes the checks on the grid hold for the file itself.
-  written = ies.write(reduced)
-  is_faithful = (ies.read(written) == reduced) catch _ { false }
-  if not is_faithful { panic("the written file doesn't read back the same") }
+  settings = Settings { error: options.error, floor: options.floor, unfold: options.unfold }
+  tidied = tidying.rewrite(original, settings)
 
   out = options.out?.path()
-  refuse_overwrite(input, out, written)
-  save(out, written)
-  summary = report.compare(original, reduced, input.contents.size, written.size)
+  refuse_overwrite(input, out, tidied.contents)
+  save(out, tidied.contents)
+  summary = report.compare(original, tidied.fixture, input.contents.size, tidied.contents.size)
   io.print_error("{name_of(file)}\n{summary}")
 }
 

@@ -2,6 +2,8 @@ import server/scenarios {
   CommandResult, check_all_or_nothing, check_concurrent, main_host, read_file, run_command,
   write_file,
 }
+import ./reduce { reduce }
+import ./tolerance { Tolerance }
 
 // A full circle whose quadrants are alike, to within half a percent.
 const oval = """

@@ -1,0 +1,37 @@
+// Turns a lamp into the bytes of its tidy file.
+import ./ies { Fixture }
+import ./reduce { reduce }
+import ./rules
+import ./tolerance { Percent, Tolerance }
+
+pub data Settings { error: Percent, floor: Percent, unfold: Bool }
+pub data Tidied { fixture: Fixture, contents: List<u8> }
+
+pub spec fn keeps_rules(original: Fixture, written: Fixture, settings: Settings) -> Bool {
+  chosen = Tolerance { error: settings.error, floor: settings.floor, peak: original.grid.peak() }
+  written.header == original.header
+    and written.header.multiplier <= 1_000_000
+    and written.grid.vertical.first() == original.grid.vertical.first()
+    and written.grid.vertical.last() == original.grid.vertical.last()
+    and (not settings.unfold or written.grid.symmetry is :asymmetric)
+    and rules.keeps_error(original.grid, written.grid, chosen)
+    and rules.has_symmetry(original.grid, written.grid.symmetry, chosen)
+    and (settings.floor > 0 or rules.keeps_dark(original.grid, written.grid))
+}
+
+pub fn rewrite(original: Fixture, settings: Settings) -> Tidied {
+  claim ies.read(result.contents) returns saved
+    and saved == result.fixture
+    and keeps_rules(original, saved, settings)
+
+  tolerance = Tolerance { error: settings.error, floor: settings.floor, peak: original.grid.peak() }
+  grid = reduce(original.grid, if settings.unfold { :unfolded } else { :folded }, tolerance)
+  fixture = Fixture { header: original.header, grid }
+
+  // Reading the bytes back makes the checks on the grid hold for the file itself.
+  contents = ies.write(fixture)
+  is_faithful = (ies.read(contents) == fixture) catch _ { false }
+  if not is_faithful { panic("the written file doesn't read back the same") }
+
+  Tidied { fixture, contents }
+}
