@@ -97,3 +97,23 @@ pub proof fn neighbors_give_what_is_seen(grid: Grid, around: Angle, up: Angle) {
     mix_is_bilinear(grid, sector, band, around, up, across, along)
   }
 }
+
+pub spec fn first_plane_at(grid: Grid, up: Angle) -> Fraction {
+  require covers(grid.vertical, up)
+
+  (plane, along) = (grid.planes[0], locate(grid.vertical, up))
+  Fraction {
+    top: plane[along.low].units * along.low_weight + plane[along.high].units * along.high_weight,
+    bottom: along.total_weight(),
+  }
+}
+
+pub proof fn equal_planes_show_the_first(grid: Grid, angle: Angle, up: Angle) {
+  require covers(grid.vertical, up) and every plane in grid.planes { plane == grid.planes[0] }
+  claim first_plane_at(grid, up).equals(grid.sample(angle, up))
+
+  (seen, across) = (first_plane_at(grid, up), grid.locate_plane(angle))
+  prove grid.planes[across.low] == grid.planes[0] and grid.planes[across.high] == grid.planes[0]
+  prove grid.sample(angle, up).weighted == seen.top * across.total_weight()
+  prove grid.sample(angle, up).weight == seen.bottom * across.total_weight()
+}

@@ -35,19 +35,9 @@ proof fn equal_planes_look_alike(
   require covers(grid.vertical, up) and every plane in grid.planes { plane == grid.planes[0] }
   claim tolerance.allows(value, grid.sample(a, up)) == tolerance.allows(value, grid.sample(b, up))
 
-  (plane, along) = (grid.planes[0], axis.locate(grid.vertical, up))
-  seen = Fraction {
-    top: plane[along.low].units * along.low_weight + plane[along.high].units * along.high_weight,
-    bottom: along.total_weight(),
-  }
-
-  prove every angle: Angle { seen.equals(grid.sample(angle, up)) } by {
-    across = grid.locate_plane(angle)
-    prove grid.planes[across.low] == plane and grid.planes[across.high] == plane
-    prove grid.sample(angle, up).weighted == seen.top * across.total_weight()
-    prove grid.sample(angle, up).weight == seen.bottom * across.total_weight()
-  }
-
+  seen: Fraction = bilinear.first_plane_at(grid, up)
+  bilinear.equal_planes_show_the_first(grid, a, up)
+  bilinear.equal_planes_show_the_first(grid, b, up)
   equal_fractions_agree(tolerance, value, seen, grid.sample(a, up))  // Both samples are `seen`,
   equal_fractions_agree(tolerance, value, seen, grid.sample(b, up))  // so they get one verdict.
 }
