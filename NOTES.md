@@ -61,7 +61,8 @@
   `missing/../out`, the exit code is 2. If DEST is a file or can't be made, its lamps are
   `unwritable`. DEST is only made once there's a lamp to write.
 - A lamp with several faults gets the first of `unreadable`, `invalid`, `no-tilt` and `unwritable`.
-- A tilt file can't be a link, and its name can't end in `.ies` in any letter case.
+- A tilt file can't be a link, and its name can't end in `.ies` in any letter case. Nor can it be
+  named like the draft that a killed run leaves, such as `.a.af63dc4c8601ec8c.saving~`.
 - The tilt file is saved before its lamp, and stays if saving the lamp then fails.
 - A dry run says `unwritable` if a link, a file or a folder is in the way. It doesn't foresee a
   refused permission or a full disk.

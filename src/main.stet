@@ -174,8 +174,7 @@ fn read_input(path: Path?) -> Input {
 
 fn parse(file: cli.FileOrDash, contents: [u8]) -> ies.Fixture {
   ies.read(contents) catch Invalid(e) {
-    lines: List<Text> = ["{name_of(file)}: {e.message}"] + e.details
-    fail Failure { exit_code: invalid_file, message: lines.join("\n  ") }
+    fail Failure { exit_code: invalid_file, message: "{name_of(file)}: {e.explanation()}" }
   }
 }
 

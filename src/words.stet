@@ -6,6 +6,11 @@ import ./units { Amount, Angle, Degrees }
 // Why a file is refused. The details are further lines of explanation.
 pub data Invalid { message: Text, details: List<Text> = [] }
 
+pub fn Invalid.explanation(self) -> Text {
+  lines: List<Text> = [@message] + @details
+  lines.join("\n  ")
+}
+
 pub data Word { text: [u8], line: Int }
 
 const max_quoted_bytes = 40
