@@ -1,0 +1,48 @@
+// Tells whether SOURCE and DEST overlap. It compares the folders themselves and not their paths,
+// since a link, a mount or another letter case can give one folder several names.
+import file_details
+import io
+import system
+import ./source { Source }
+
+// DEST needn't exist yet. This fails if it can't tell.
+pub fn overlaps(source: Source, source_path: Path, destination: Path) -> Bool {
+  if folders_from(nearest_existing(destination)).any(stat => source.has_folder(stat)) {
+    return true
+  }
+
+  top = look(destination) else return false
+  folders_from(source_path).any(stat => stat.is_same_file(top))
+}
+
+// Returns the path itself, or else the place below which it would be made.
+fn nearest_existing(path: Path) -> Path {
+  var place = path
+  while look(place) is none {
+    named = past_dangling_link(place)
+    if named.name() is none { fail io.error(place, :missing) }  // It ends in . or ..
+    place = named.parent() else "."
+  }
+
+  place
+}
+
+fn past_dangling_link(path: Path) -> Path {
+  file_details.resolve_link(path) catch e {
+    if e.reason is :denied | :not_folder | :missing { path } else { fail e }
+  }
+}
+
+// Nothing can be written at a path that's out of reach, so it counts as missing.
+fn look(path: Path) -> io.Stat? {
+  io.stat(path) catch io.Error { reason: :denied | :not_folder, .. } { none }
+}
+
+// Returns what's at the path, and every folder above it.
+fn folders_from(path: Path) -> List<io.Stat> {
+  var stats = List<io.Stat>(), place = system.any_path(io.real_path(path))
+  loop {
+    stats.push(io.stat(place) else fail io.error(place, :missing))
+    place = place.parent() else return stats
+  }
+}
