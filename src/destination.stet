@@ -1,0 +1,65 @@
+// Compares lamps with their copies in DEST, and saves them there.
+import io
+import ./ledger { Status }
+import ./source { File, Source, folder_of }
+
+pub type Destination {
+  pub readonly path: Path,
+  pub readonly is_dry_run: Bool,
+  stale_tilts: Set<Text>,  // those that were found missing or different, even if they're saved now
+}
+
+pub fn Destination.new(path: Path, is_dry_run: Bool) -> Destination {
+  Destination { path, is_dry_run, stale_tilts: Set() }
+}
+
+pub fn Destination.update(edit self, source: Source, lamp: File, tilt: File?) -> Status {
+  has_lamp = @holds(source, lamp)
+  var has_tilt = true, had_tilt = true
+  if tilt is some(file) {
+    has_tilt = @holds(source, file)
+    if not has_tilt { @stale_tilts.add(file.path) }
+    had_tilt = not @stale_tilts.has(file.path)
+  }
+
+  if has_lamp and had_tilt { return :current }
+  if @is_dry_run { return :planned }
+
+  folder = io.Folder.open_or_create(@path)
+  parent = folder_of(lamp.path)
+  if not parent.is_empty() { folder.make_folders(parent) }
+
+  // The tilt file is made durable first, so that no crash leaves the lamp without it. One that's
+  // already there may have been left unsynced, as by a run that was killed.
+  if tilt is some(file) {
+    if has_tilt {
+      folder.sync_all([file.path, parent])
+    } else {
+      folder.save(file.path, file.contents)
+    }
+  }
+
+  if not has_lamp { folder.save(lamp.path, lamp.contents) }
+  :written
+}
+
+// Says whether DEST has this file already. Fails if anything but a plain file is in its way.
+fn Destination.holds(self, source: Source, file: File) -> Bool {
+  folder = io.Folder.open_to_read(@path) catch io.Error { reason: :missing, .. } { return false }
+  for at, byte in file.path.bytes {
+    if byte != '/' { continue }
+    above = file.path[..at]
+    found = folder.stat(above) else return false
+    if found.kind is :link { fail folder.error(above, :link) }
+    if found.kind is not :folder { fail folder.error(above, :not_folder) }
+
+    // A mount can put one of SOURCE's folders below DEST.
+    if source.has_folder(found) { fail folder.error(above, :denied) }
+  }
+
+  older = folder.stat(file.path) else return false
+  if older.kind is :file and older.size != file.contents.size { return false }
+
+  // A copy that can't be read may still be replaced.
+  (folder.read(file.path) == file.contents) catch io.Error { reason: :denied, .. } { false }
+}
