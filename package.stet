@@ -1,6 +1,8 @@
 stet 55 sha384:26ddffcae810c9e652173bd82c143449b901fbec22662ef3d37be99e9c436ea6b13803723d2f2c6d0cbd96cded67af8a
 
 // All that this program may access. If its code needs more, stet check says what to add.
+// `library` looks at the folders above SOURCE and DEST, and asks whether a link leads to a folder,
+// which may be anywhere. $2 is its DEST.
 limits src/main.stet
-  may read args, /dev/stdout
-  may edit $--out
+  may read anything
+  may edit $--out, $2

@@ -1,8 +1,10 @@
-// The command line, and all reading and writing of files.
+// The command line, and the commands that work on single files.
 import cli
 import io
 import printf
+import ./destination { Destination }
 import ./ies
+import ./library
 import ./report
 import ./tidying { Settings, keeps_rules }
 import ./tolerance { Percent }
@@ -10,14 +12,22 @@ import ./words { Invalid }
 
 // Checks and shrinks type C IES photometric files. A FILE of - is standard input.
 type Command =
-  | check(files: Files)               // report each file's light and beam, or what's wrong
+  | check(files: Files)  // report each file's light and beam, or what's wrong
   | tidy(file: cli.FileOrDash, Tidy)  // write a smaller file, within a chosen error
+  | library(source: cli.File, dest: cli.File, Library)  // tidy a whole folder, and report in CSV
 
 data Tidy {
   out: cli.File?,      // where to write, in place of standard output
   error: Percent = 1,  // how far each value may move, as a percentage of itself
   floor: Percent = 0,  // also allow any change up to this percentage of the peak
   unfold: Bool,        // write the full circle, and claim no symmetry
+}
+
+data Library {
+  error: Percent = 1,  // how far each value may move, as a percentage of itself
+  floor: Percent = 0,  // also allow any change up to this percentage of the peak
+  unfold: Bool,        // write the full circle, and claim no symmetry
+  dry_run: Bool,       // report, but change nothing
 }
 
 type Files = List<cli.FileOrDash> where it.size > 0
@@ -27,6 +37,8 @@ Command is cli.Cli
 Tidy is cli.Cli {
   out as "-o --out", error as "-e --error PERCENT", floor as "--floor PERCENT"
 }
+
+Library is cli.Cli { error as "-e --error PERCENT", floor as "--floor PERCENT" }
 
 const invalid_file: u8 = 1
 const cannot_start: u8 = 2
@@ -39,9 +51,10 @@ data Failure { exit_code: u8, message: Text }
 // `stat` is none for standard input, unless that's redirected from a file.
 data Input { contents: List<u8>, stat: io.Stat? }
 
-// Only `tidy` changes a file, so its claims cover all that the program saves.
-claim never uses files except [files.read, save]
+// Only `tidy` and `library` change files, so their claims cover all that the program saves.
+claim never uses files except [files.read, save, Destination.update]
 claim never uses save except [tidy]
+claim never uses Destination.update except [library.run]
 
 fn main() -> u8 {
   command = cli.read<Command>("iesnorm") catch e { return cli.report(e) }
@@ -51,11 +64,29 @@ fn main() -> u8 {
       tidy(file, options) catch failure { return complain(failure) }
       0
     }
+    :library(source, dest, options) => tidy_library(source.path(), dest.path(), options)
+  }
+}
+
+fn tidy_library(source: Path, dest: Path, options: Library) -> u8 {
+  settings = Settings { error: options.error, floor: options.floor, unfold: options.unfold }
+  library.run(source, dest, settings, options.dry_run) catch stop {
+    message: Text = match stop {
+      :unreadable_source(e) => e.unquoted()
+      :overlap => "SOURCE and DEST overlap: they're the same folder, or one is inside the other"
+      :may_overlap(e) => "can't tell whether SOURCE and DEST overlap: {e}"
+      :lost_report(e) => "stopped, since the report can't be printed: {e.unquoted()}"
+    }
+
+    exit_code = if stop is :lost_report(_) { cannot_write } else { cannot_start }
+    complain(Failure { exit_code, message })
   }
 }
 
 // Carries on past a bad file, and returns the highest exit code.
 fn check_all(files: [cli.FileOrDash]) -> u8 {
+  claim never uses files except [files.read]
+
   var exit_code: u8 = 0
   for file in files {
     check(file) catch failure { exit_code = max(exit_code, complain(failure)) }
@@ -103,6 +134,7 @@ fn tidy(file: cli.FileOrDash, options: Tidy) {
   }
 
   claim if succeeds { save returned _ }
+  claim never uses files except [files.read, save]
 
   input = read(file)
   original = parse(file, input.contents)

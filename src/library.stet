@@ -1,0 +1,64 @@
+// The `library` command, which tidies every lamp in one folder into another.
+import io
+import printf
+import ./change
+import ./destination { Destination }
+import ./ledger { Figures, Refusal, Row }
+import ./overlap { overlaps }
+import ./source { Entry, File, Source }
+import ./tidying { Settings }
+
+// What ends a whole run. A lamp that fails only gets a row.
+pub type Stop =
+  | unreadable_source(io.Error)
+  | overlap
+  | may_overlap(io.Error)
+  | lost_report(io.Error)
+
+// Returns the exit code.
+pub fn run(from: Path, to: Path, settings: Settings, is_dry_run: Bool) -> u8 {
+  source = Source.open(from) catch e { fail Stop.unreadable_source(e) }
+  is_overlapping = overlaps(source, from, to) catch e { fail Stop.may_overlap(e) }
+  if is_overlapping { fail Stop.overlap }
+
+  var destination = Destination(to, is_dry_run), rows = List<Row>()
+  print(ledger.heading)
+  for entry in source.entries {
+    row = tidy_lamp(source, entry, settings, edit destination) catch refusal {
+      io.print_error("iesnorm: {printf.replace_control_chars(entry.path)}: {refusal.reason}")
+      Row { path: entry.path, status: refusal.status, figures: none }
+    }
+
+    print(row.line())
+    rows.push(row)
+  }
+
+  io.print_error(ledger.totals(rows))
+  ledger.exit_code(rows)
+}
+
+fn tidy_lamp(
+  source: Source,
+  entry: Entry,
+  settings: Settings,
+  edit destination: Destination,
+) -> Row {
+  lamp = source.read(entry)
+  tidied = tidying.rewrite(lamp.fixture, settings)
+  figures = Figures {
+    original: ledger.measure(lamp.fixture, lamp.bytes),
+    tidied: ledger.measure(tidied.fixture, tidied.contents.size),
+    worst_change: change.worst(lamp.fixture.grid, tidied.fixture.grid),
+  }
+
+  file = File { path: entry.path, contents: tidied.contents }
+  status = destination.update(source, file, lamp.tilt) catch e {
+    fail Refusal { status: :unwritable, reason: "can't write {e}" }
+  }
+
+  Row { path: entry.path, status, figures }
+}
+
+fn print(line: [u8]) {
+  io.write_stdout(line) catch e { fail Stop.lost_report(e) }
+}

@@ -1,0 +1,162 @@
+import server/scenarios { CommandResult, main_host, read_file, run_command, write_file }
+import ./main
+
+fn lamp(counts: Str, body: Str, tilt: Str = "NONE", multiplier: Int = 1) -> Text {
+  "IESNA:LM-63-2002\n[TEST] 1\nTILT={tilt}\n1 -1 {multiplier} {counts} 1 2 0 0 0\n1 1 20\n{body}"
+}
+
+fn round_lamp(tilt: Str = "NONE", values: Str = "500 400 0") -> Text {
+  lamp("3 1", "0 45 90\n0\n{values}\n", tilt)
+}
+
+const tilt_table = "1\n3\n0 45 90\n1.0 .95 0.90\n"
+
+fn with_tool(scene: fn()) { scenarios.run(main.main, autostart: false, scene) }
+
+fn csv(rows: [Text]) -> Text {
+  "file,status,bytes before,bytes after,lumens before,lumens after,beam before,beam after,"
+    + "worst change\n"
+    + rows.map(row => "{row}\n").join("")
+}
+
+fn files_in(folder: Str) -> List<Text> {
+  paths = main_host().edit_disk(disk => disk.files.keys())
+  paths
+    .filter(path => path.starts_with("{folder}/"))
+    .map(path => "{path[folder.size + 1..]}")
+    .sorted()
+}
+
+fn is_folder(path: Str) -> Bool { main_host().edit_disk(disk => disk.is_folder(path)) }
+
+// Returns what the command says on standard error.
+fn expect_rows(command: Str, exit_code: Int, rows: [Text]) -> Text {
+  outcome = run_command(command)
+  expect outcome.stdout == csv(rows) and outcome.exit_code == exit_code
+  outcome.stderr
+}
+
+test "a library is tidied, tried with other options, and then found current" with scenarios {
+  with_tool(() => {
+    circle = "0 90 180 270 360\n"
+    spot = "0 5 10 20 40 60 90\n{circle}" + "3000 2010 1000 30 4 1 0\n".repeat(5)
+    wall = "200 800 300 0\n200 400 100 0\n200 50 10 0\n200 402 100 0\n200 800 300 0\n"
+    write_file("lib/acme/down/Spot.IES", lamp("7 5", spot))
+    write_file("lib/acme/wall.ies", lamp("4 5", "0 30 60 90\n{circle}{wall}", multiplier: 2))
+    write_file("lib/acme-flood.ies", lamp("4 1", "0 30 60 90\n0\n1000 705 400 0\n"))
+    write_file("lib/acme/._wall.ies", "not a lamp\n")
+    write_file("lib/.trash/old.ies", "not a lamp\n")
+    write_file("lib/acme/catalog.txt", "Spot, wall and flood\n")
+
+    stderr = expect_rows("library lib out", 0, [
+      "acme-flood.ies,written,92,93,2530.5,2522.4,100.3,100.0,0.50",
+      "acme/down/Spot.IES,written,220,110,313.4,312.9,15.0,15.0,0.34",
+      "acme/wall.ies,written,160,134,2151.3,2149.7,44.0,44.0,0.25",
+    ])
+    expect stderr
+      == "3 written, 0 planned, 0 current, 0 invalid, 0 no-tilt, 0 unreadable, "
+        + "0 unwritable; 472 bytes before, 337 after\n"
+    _ = expect_rows("library lib out -e 5 --floor 1 --dry-run", 0, [
+      "acme-flood.ies,current,92,93,2530.5,2522.4,100.3,100.0,0.50",
+      "acme/down/Spot.IES,planned,220,100,313.4,365.8,15.0,15.0,0.59",
+      "acme/wall.ies,current,160,134,2151.3,2149.7,44.0,44.0,0.25",
+    ])
+    _ = expect_rows("library lib/ ./out", 0, [
+      "acme-flood.ies,current,92,93,2530.5,2522.4,100.3,100.0,0.50",
+      "acme/down/Spot.IES,current,220,110,313.4,312.9,15.0,15.0,0.34",
+      "acme/wall.ies,current,160,134,2151.3,2149.7,44.0,44.0,0.25",
+    ])
+
+    expect files_in("out") == ["acme-flood.ies", "acme/down/Spot.IES", "acme/wall.ies"]
+    for path in files_in("out") {
+      expect read_file("out/{path}") == run_command("tidy lib/{path}").stdout
+    }
+
+    checked = run_command("check out/acme/wall.ies").stdout
+    expect checked.contains("total light          2149.7 lm")
+    expect checked.contains("beam width at peak   44.0 deg")
+  })
+}
+
+test "tilt files travel with their lamps, and a failure doesn't stop the rest" with scenarios {
+  with_tool(() => {
+    write_file("lib/bad.ies", lamp("4 1", "0 45 90\n0\n500 400 0\n"))
+    write_file("lib/hid/bay.ies", round_lamp("mh.tlt"))
+    write_file(`lib/hid/bay 16", wide.ies`, round_lamp("mh.tlt", "300 280 0"))
+    write_file("lib/hid/lost.ies", round_lamp("gone.tlt"))
+    write_file("lib/hid/up.ies", round_lamp("../top.tlt"))
+    write_file("lib/hid/mh.tlt", tilt_table)
+    write_file("lib/top.tlt", tilt_table)
+
+    stderr = expect_rows("library lib out", 1, [
+      "bad.ies,invalid,,,,,,,",
+      `"hid/bay 16"", wide.ies",written,86,94,1115.7,1115.7,131.8,131.8,0.00`,
+      "hid/bay.ies,written,86,94,1638.6,1638.6,123.8,123.8,0.00",
+      "hid/lost.ies,no-tilt,,,,,,,",
+      "hid/up.ies,no-tilt,,,,,,,",
+    ])
+    expect stderr.contains("bad.ies: the declared counts don't match the data\n  It declares 4")
+    expect stderr.contains(
+      `hid/lost.ies: can't read its tilt file "lib/hid/gone.tlt": no such file`
+    )
+    _ = expect_rows("library out again", 0, [
+      `"hid/bay 16"", wide.ies",written,94,94,1115.7,1115.7,131.8,131.8,0.00`,
+      "hid/bay.ies,written,94,94,1638.6,1638.6,123.8,123.8,0.00",
+    ])
+
+    for folder in ["out", "again"] {
+      expect files_in(folder) == [`hid/bay 16", wide.ies`, "hid/bay.ies", "hid/mh.tlt"]
+      expect read_file("{folder}/hid/mh.tlt") == tilt_table
+    }
+  })
+}
+
+test "an older copy is replaced, and all else in DEST is left alone" with scenarios {
+  with_tool(() => {
+    write_file("lib/blocked/a.ies", round_lamp())
+    write_file("lib/empty.ies", "\n")
+    write_file("lib/off.ies", round_lamp(values: "0 0 0"))
+    write_file("lib/round.ies", round_lamp())
+    for name in ["blocked", "empty.ies", "keep.txt", "round.ies"] {
+      write_file("out/{name}", "old")
+    }
+
+    stderr = expect_rows("library lib out --unfold", 3, [
+      "blocked/a.ies,unwritable,,,,,,,",
+      "empty.ies,invalid,,,,,,,",
+      "off.ies,written,80,92,0.0,0.0,dark,dark,0.00",
+      "round.ies,written,84,107,1638.6,1638.6,123.8,123.8,0.00",
+    ])
+    expect stderr.contains(`blocked/a.ies: can't write "out/blocked": it isn't a folder`)
+    for name in ["blocked", "empty.ies", "keep.txt"] { expect read_file("out/{name}") == "old" }
+    for name in ["off.ies", "round.ies"] {
+      expect read_file("out/{name}") == run_command("tidy lib/{name} --unfold").stdout
+    }
+  })
+}
+
+test "a bad SOURCE or an overlap is refused before anything is written" with scenarios {
+  with_tool(() => {
+    write_file("lib/round.ies", round_lamp())
+    (operands, reason) = each(
+      ("lib ./lib/../lib/small", "overlap"),
+      ("lib lib/./small", "overlap"),
+      ("lib lib --dry-run", "overlap"),
+      ("lib .", "overlap"),
+      ("lib out/../lib", "overlap"),
+      ("gone out", "no such file or folder"),
+      ("lib/round.ies out", "isn't a folder"),
+    )
+    outcome = run_command("library {operands}")
+    expect outcome.exit_code == 2 and outcome.stdout == "" and outcome.stderr.contains(reason)
+    expect files_in("lib") == ["round.ies"] and not is_folder("lib/small") and not is_folder("out")
+  })
+}
+
+test "with no lamps there's just the heading" with scenarios {
+  with_tool(() => {
+    write_file("lib/catalog.txt", "")
+    _ = expect_rows("library lib out", 0, [])
+    expect not is_folder("out")
+  })
+}
