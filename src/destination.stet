@@ -22,25 +22,28 @@ pub fn Destination.update(edit self, source: Source, lamp: File, tilt: File?) ->
     had_tilt = not @stale_tilts.has(file.path)
   }
 
-  if has_lamp and had_tilt { return :current }
-  if @is_dry_run { return :planned }
+  is_current = has_lamp and had_tilt
+  if @is_dry_run {
+    return if is_current { :current } else { :planned }
+  }
 
   folder = io.Folder.open_or_create(@path)
   parent = folder_of(lamp.path)
-  if not parent.is_empty() { folder.make_folders(parent) }
+  if not is_current and not parent.is_empty() { folder.make_folders(parent) }
 
-  // The tilt file is made durable first, so that no crash leaves the lamp without it. One that's
-  // already there may have been left unsynced, as by a run that was killed.
-  if tilt is some(file) {
-    if has_tilt {
-      folder.sync_all([file.path, parent])
-    } else {
-      folder.save(file.path, file.contents)
-    }
+  // The tilt file is made durable first, so that no crash leaves the lamp without it.
+  if tilt is some(file) { make_durable(folder, file, has_tilt) }
+  make_durable(folder, lamp, has_lamp)
+  if is_current { :current } else { :written }
+}
+
+// A file that's already there may have been left unsynced, as by a run that was killed.
+fn make_durable(folder: io.Folder, file: File, is_there: Bool) {
+  if is_there {
+    folder.sync_all([file.path, folder_of(file.path)])
+  } else {
+    folder.save(file.path, file.contents)
   }
-
-  if not has_lamp { folder.save(lamp.path, lamp.contents) }
-  :written
 }
 
 // Says whether DEST has this file already. Fails if anything but a plain file is in its way.

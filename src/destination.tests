@@ -25,8 +25,9 @@ test "lamps are planned, written and then left alone" {
   expect run() == [:written, :written]
   expect io.read_text("out/hid/b.ies") == "lamp" and io.read_text("out/hid/mh.tlt") == "tilt"
 
-  changes = Fs.changes_tried
-  expect run(each(false, true)) == [:current, :current] and Fs.changes_tried == changes
+  listing = io.list("out/hid")
+  Fs.free_bytes = 0
+  expect run(each(false, true)) == [:current, :current] and io.list("out/hid") == listing
 }
 
 test "a tilt file that differed counts for every lamp that shares it" {

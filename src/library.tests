@@ -1,3 +1,4 @@
+import tasks
 import server/scenarios { CommandResult, main_host, read_file, run_command, write_file }
 import ./main
 
@@ -158,5 +159,71 @@ test "with no lamps there's just the heading" with scenarios {
     write_file("lib/catalog.txt", "")
     _ = expect_rows("library lib out", 0, [])
     expect not is_folder("out")
+  })
+}
+
+fn add_lamps_with_one_tilt() {
+  write_file("lib/hid/a.ies", round_lamp("mh.tlt"))
+  write_file("lib/hid/b.ies", round_lamp("mh.tlt"))
+  write_file("lib/hid/mh.tlt", tilt_table)
+}
+
+fn files_outside_dest() -> List<(Text, Text?)> {
+  paths = main_host().edit_disk(disk => disk.files.keys()).sorted()
+  paths.filter(path => not path.starts_with("out/")).map(path => (path, read_file(path)))
+}
+
+test "whatever fails, a written lamp is whole and has its tilt file" with scenarios {
+  set_time_limit(120s)
+  with_tool(() => {
+    add_lamps_with_one_tilt()
+    older: Text? = each(none, "old")
+    if older is some(text) {
+      for name in ["a.ies", "b.ies", "mh.tlt"] { write_file("out/hid/{name}", text) }
+    }
+
+    (tidied, others) = (run_command("tidy lib/hid/a.ies").stdout, files_outside_dest())
+    outcome = simulate(() => run_command("library lib out"))
+    for name in ["a.ies", "b.ies"] {
+      saved = read_file("out/hid/{name}")
+      if saved != older or outcome.exit_code == 0 or outcome.stdout.contains("{name},written") {
+        expect saved == tidied and read_file("out/hid/mh.tlt") == tilt_table
+      }
+    }
+
+    expect files_outside_dest() == others
+    expect run_command("library lib out").exit_code == 0
+    expect files_in("out") == ["hid/a.ies", "hid/b.ies", "hid/mh.tlt"]
+  })
+}
+
+test "no failure hides an overlap" with scenarios {
+  with_tool(() => {
+    add_lamps_with_one_tilt()
+    (dest, others) = (each("lib/new/small", "."), files_outside_dest())
+    failing_call = each(0..60)
+    main_host().edit_disk(disk => { disk.failing_calls = [failing_call] })
+    outcome = run_command("library lib {dest}")
+    expect outcome.exit_code == 2 and outcome.stdout == ""
+    expect files_outside_dest() == others
+  })
+}
+
+test "two runs at once leave each lamp as one of them wrote it" with scenarios {
+  set_time_limit(120s)
+  with_tool(() => {
+    add_lamps_with_one_tilt()
+    options = ["", "--unfold"]
+    outcomes = simulate(
+      only: [],
+      () => tasks.map_index(2, at => run_command("library lib out {options[at]}")),
+    )
+    expect outcomes.all(outcome => outcome.exit_code == 0)
+    expect read_file("out/hid/mh.tlt") == tilt_table
+
+    tidied = options.map(option => run_command("tidy lib/hid/a.ies {option}").stdout)
+    for name in ["a.ies", "b.ies"] {
+      expect tidied.any(text => read_file("out/hid/{name}") == text)
+    }
   })
 }
