@@ -13,7 +13,40 @@ pub fn Destination.new(path: Path, is_dry_run: Bool) -> Destination {
   Destination { path, is_dry_run, stale_tilts: Set() }
 }
 
+// The file has been saved, or else read and found to have these very bytes.
+spec fn is_in_place(file: File) -> Bool {
+  (any io.Folder.save(_, path, data) returned _ { path == file.path and data == file.contents })
+    or any io.Folder.read(_, path) returned held { path == file.path and held == file.contents }
+}
+
 pub fn Destination.update(edit self, source: Source, lamp: File, tilt: File?) -> Status {
+  // It saves just these two files, and never the lamp without its tilt file.
+  claim before io.Folder.save(_, path, data) {
+    (tilt is some(file) and path == file.path and data == file.contents)
+      or (path == lamp.path
+        and data == lamp.contents
+        and if tilt is some(needed) { is_in_place(needed) })
+  }
+
+  claim if succeeds and result is :written | :current {
+    is_in_place(lamp) and if tilt is some(file) { is_in_place(file) }
+  }
+
+  // DEST is the only folder that's opened, and a dry run changes nothing in it.
+  claim before io.Folder.open_to_read(path) { path == old @path }
+  claim before io.Folder.open_or_create(path) { path == old @path and not old @is_dry_run }
+  claim if old @is_dry_run {
+    io.Folder.make_folders never called and io.Folder.save never called
+  }
+
+  claim never uses files except [
+    files.read,
+    io.Folder.open_or_create,
+    io.Folder.make_folders,
+    io.Folder.save,
+    io.Folder.sync_all,
+  ]
+
   has_lamp = @holds(source, lamp)
   var has_tilt = true, had_tilt = true
   if tilt is some(file) {

@@ -7,6 +7,7 @@ import ./ledger { Figures, Refusal, Row }
 import ./overlap { overlaps }
 import ./source { Entry, File, Source }
 import ./tidying { Settings }
+import ./ies
 
 // What ends a whole run. A lamp that fails only gets a row.
 pub type Stop =
@@ -17,6 +18,16 @@ pub type Stop =
 
 // Returns the exit code.
 pub fn run(from: Path, to: Path, settings: Settings, is_dry_run: Bool) -> u8 {
+  claim before print(_) { overlaps(_, from, to) returned false }
+  claim before tidy_lamp(_, _, chosen, place) {
+    overlaps(_, from, to) returned false
+      and chosen == settings
+      and place.path == to
+      and place.is_dry_run == is_dry_run
+  }
+
+  claim never uses Destination.update except [tidy_lamp]
+
   source = Source.open(from) catch e { fail Stop.unreadable_source(e) }
   is_overlapping = overlaps(source, from, to) catch e { fail Stop.may_overlap(e) }
   if is_overlapping { fail Stop.overlap }
@@ -43,6 +54,25 @@ fn tidy_lamp(
   settings: Settings,
   edit destination: Destination,
 ) -> Row {
+  // `tidy` has the same claim about its bytes.
+  claim before Destination.update(_, _, saved, tilt) {
+    last Source.read(_, entry) returned given
+      and saved.path == entry.path
+      and saved.contents == tidying.rewrite(given.fixture, settings).contents
+      and tilt == given.tilt
+  }
+
+  // The row's worst change is true of the bytes that were handed on.
+  claim if succeeds {
+    last Source.read(_, entry) returned given
+      and last Destination.update(_, _, saved, _) returned status
+      and ies.read(saved.contents) returns written
+      and result.path == saved.path
+      and result.status == status
+      and result.figures is some(shown)
+      and change.is_worst(shown.worst_change, given.fixture.grid, written.grid)
+  }
+
   lamp = source.read(entry)
   tidied = tidying.rewrite(lamp.fixture, settings)
   figures = Figures {

@@ -125,6 +125,7 @@ fn tidy(file: cli.FileOrDash, options: Tidy) {
       and ies.read(source.contents) returns given
       and ies.read(contents) returns saved
       and keeps_rules(given, saved, chosen)
+      and contents == tidying.rewrite(given, chosen).contents
   }
 
   // Wherever it writes, it has just looked there, and found that the original won't be harmed.

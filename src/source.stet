@@ -58,6 +58,18 @@ fn may_lead_to_folder(library: Path, link: Str) -> Bool {
 pub fn Source.has_folder(self, stat: io.Stat) -> Bool { @identities.has((stat.device, stat.inode)) }
 
 pub fn Source.read(self, entry: Entry) -> Lamp {
+  claim if succeeds {
+    any io.Folder.read(_, path) returned held {
+      path == entry.path and ies.read(held) returns given and given == result.fixture
+    }
+  }
+
+  claim if succeeds and result.fixture.header.tilt is :in_file(name) {
+    result.tilt is some(file)
+      and file.path == beside(entry.path, name)
+      and any io.Folder.read(_, path) returned held { path == file.path and held == file.contents }
+  }
+
   if entry.problem is some(e) {
     fail Refusal { status: :unreadable, reason: "can't read {e}" }
   }
@@ -96,7 +108,7 @@ fn Source.read_tilt(self, lamp: Str, name: [u8]) -> File {
 }
 
 // Returns the path of the file with this name in the lamp's folder.
-pub fn beside(lamp: Str, name: [u8]) -> Text {
+fn beside(lamp: Str, name: [u8]) -> Text {
   (folder, file) = (folder_of(lamp), system.decode_file_name(name))
   if folder.is_empty() { file } else { "{folder}/{file}" }
 }

@@ -1,4 +1,5 @@
 // Turns a lamp into the bytes of its tidy file.
+import ./change
 import ./ies { Fixture }
 import ./reduce { reduce }
 import ./rules
@@ -23,6 +24,7 @@ pub fn rewrite(original: Fixture, settings: Settings) -> Tidied {
   claim ies.read(result.contents) returns saved
     and saved == result.fixture
     and keeps_rules(original, saved, settings)
+  claim change.are_comparable(original.grid, result.fixture.grid)
 
   tolerance = Tolerance { error: settings.error, floor: settings.floor, peak: original.grid.peak() }
   grid = reduce(original.grid, if settings.unfold { :unfolded } else { :folded }, tolerance)
