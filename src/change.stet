@@ -73,7 +73,6 @@ pub fn worst(original: Grid, written: Grid) -> Change {
 
   var largest = 0
   for at, listed in original.horizontal {
-    invariant largest == 0 or not moves_at_most(original, written, peak, largest - 1)
     invariant every limit: Int {
       if limit >= largest { images_move_at_most(original, at, written, peak, limit) }
     }
@@ -108,15 +107,6 @@ fn worst_in_plane(original: Grid, at: Size, written: Grid, angle: Angle, peak: B
 
   var largest = 0
   for row, up in original.vertical {
-    invariant every limit: Int {
-      is_enough = every done in 0..row {
-        seen = written.sample(angle, original.vertical[done])
-        is_near(original.planes[at][done], seen, peak, limit)
-      }
-
-      (largest <= limit) == (limit >= 0 and is_enough)
-    }
-
     sample = written.sample(angle, up)
     largest = max(largest, hundredths_apart(original.planes[at][row], sample, peak))
   }

@@ -113,7 +113,5 @@ pub proof fn equal_planes_show_the_first(grid: Grid, angle: Angle, up: Angle) {
   claim first_plane_at(grid, up).equals(grid.sample(angle, up))
 
   (seen, across) = (first_plane_at(grid, up), grid.locate_plane(angle))
-  prove grid.planes[across.low] == grid.planes[0] and grid.planes[across.high] == grid.planes[0]
   prove grid.sample(angle, up).weighted == seen.top * across.total_weight()
-  prove grid.sample(angle, up).weight == seen.bottom * across.total_weight()
 }

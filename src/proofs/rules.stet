@@ -37,7 +37,7 @@ proof fn equal_planes_look_alike(
 
   seen: Fraction = bilinear.first_plane_at(grid, up)
   bilinear.equal_planes_show_the_first(grid, a, up)
-  bilinear.equal_planes_show_the_first(grid, b, up)
+  bilinear.equal_planes_show_the_first(grid, b, up)  // The same goes for the other angle.
   equal_fractions_agree(tolerance, value, seen, grid.sample(a, up))  // Both samples are `seen`,
   equal_fractions_agree(tolerance, value, seen, grid.sample(b, up))  // so they get one verdict.
 }
