@@ -34,7 +34,7 @@ removes the angles that a renderer's linear interpolation can stand in for.
 | `-o`, `--out PATH` | Where to write, in place of standard output. It can't be the original. |
 
 The error is measured from values rounded to 9 decimal places, so 6.1e-17 reads as 0, even with
-`--error 0`. Both commands refuse a file whose multiplier is above 1,000,000 as invalid, so a value
+`--error 0`. Every command refuses a file whose multiplier is above 1,000,000 as invalid, so a value
 that's rounded to 0 was at most 0.0005 cd.
 
 If a file hardly shrinks, try a small floor. Rounding or noise in the dimmest values, such as 7.8
@@ -62,9 +62,42 @@ widths at the peak are those of the peak's own lobe, in the cut made of its plan
 one, which may come from symmetry or interpolation. The beam ends at 50% of the cut's peak, and the
 field at 10%. A cut with no light is `dark`, and so is the direction if every value is 0.
 
-Either command reads standard input for `-`. The exit code is 1 for an invalid file, 2 for a wrong
+`check` and `tidy` read standard input for `-`. They exit with 1 for an invalid file, 2 for a wrong
 command line or a file that can't be read, and 3 if `tidy` can't write its output. If `check`
 can't print its report the code is 101, and a closed pipe ends either command with 141.
+
+## Tidy a library
+
+    $ out/iesnorm library lib small
+    file,status,bytes before,bytes after,lumens before,lumens after,beam before,beam after,worst change
+    acme/down/Spot.IES,written,220,110,313.4,312.9,15.0,15.0,0.34
+    acme/wall.ies,current,160,134,2151.3,2149.7,44.0,44.0,0.25
+    1 written, 0 planned, 1 current, 0 invalid, 0 no-tilt, 0 unreadable, 0 unwritable; 380 bytes before, 244 after
+
+`library SOURCE DEST` tidies every `.ies` file below SOURCE to the same path in DEST, and copies each
+one's tilt file beside it. It passes over lamps and folders whose names begin with a dot. It takes
+`tidy`'s `--error`, `--floor` and `--unfold`, and `--dry-run` reports without changing anything.
+
+The CSV goes to standard output, and the explanations and totals to standard error. Lumens are the
+total light, and beam is the beam width at peak. `worst change` is the most that any brightness
+moved, at the angles that the original lists or implies, as a percentage of its peak, rounded up.
+
+| Status | Meaning | Exit code |
+|-|-|-|
+| `written` | The lamp or its tilt file was missing from DEST, or differed, when the run began. | 0 |
+| `planned` | The same, in a dry run. | 0 |
+| `current` | Both were already right. | 0 |
+| `invalid` | `check` would refuse it. | 1 |
+| `no-tilt` | Its tilt file isn't a readable file beside it, or the name holds `/` or `\`, or ends in `.ies`. | 1 |
+| `unreadable` | The lamp or folder can't be read, or is a link. | 2 |
+| `unwritable` | It or its tilt file can't be written, or a link in DEST is in the way. | 3 |
+
+A lamp that fails keeps any older copy. The run carries on, and exits with the highest code. If
+SOURCE can't be read, or the two folders overlap, it exits with 2 before writing anything.
+
+Nothing is read or written through a link below either folder. A link in SOURCE is only asked
+whether it leads to a folder. A run that's killed may leave a hidden draft in DEST, which goes when
+that file is next saved.
 
 ## How sure it is
 
@@ -78,11 +111,22 @@ can't print its report the code is 101, and a closed pipe ends either command wi
 - Brightness here means the exact linear interpolation, along both axes, of the four values around a
   direction. The code is proved against a separate definition of that, in src/bilinear.stet. Nothing
   is promised between the original's angles, or for a renderer that interpolates in another way.
-- No other command changes a file. `tidy` only writes, by `--out` or standard output, to a file that
+- `check` changes no file. `tidy` only writes, by `--out` or standard output, to a file that
   it found not to be the one that it read. A pipe has no name, so there it spares any file that holds
   exactly the bytes that came in, unless tidying left them as they were. It can't know that a pipe's
   data was changed on the way, or that files were moved after it looked. In `tidy a > a`, the shell
   empties the file before `tidy` starts.
+
+**Proved of `library`**
+- A lamp's bytes are those that `tidy` writes for the same lamp and settings, so the rules above
+  about the result hold for it too. The only other file that's saved is its tilt file.
+- A lamp that names a tilt file is only saved once the bytes that were read from that file have been
+  saved at the same path in DEST, or found there. A lamp that's `written` or `current` has both.
+- No brightness that the original lists or implies moves by more than the row's worst change, and
+  0.01 less would understate it. That's measured from the values as they're read, to 9 places.
+- A dry run saves no file and makes no folder. DEST is the only folder that's opened for writing,
+  and nothing is saved, nor any CSV printed, until the search for an overlap has found none. That
+  the search is right is only tested.
 
 **Also proved**
 - Once the header is read, a file is accepted just when it has valid lists of angles of the declared
@@ -98,7 +142,7 @@ can't print its report the code is 101, and a closed pipe ends either command wi
 
 The proofs don't cover running out of memory, or how long a run takes.
 
-**Checked on every run of `tidy`,** before anything is written
+**Checked for every lamp that's tidied,** before it's written
 - The bytes to be written read back as the same header and table, or else it panics. The proofs
   about the written file rely on that check, and only tests say that it always passes.
 - Each proposed table is compared with the original. A fold can miss by a rounding, and then the
@@ -120,5 +164,11 @@ The proofs don't cover running out of memory, or how long a run takes.
 - That a round of the search takes little more than linear time.
 - That the original is recognized under another name, and that a crash leaves the old output or the
   new one.
+- For `library`: finding the lamps, the rules for tilt files' names and for links, choosing each
+  status, and the text of the CSV and the totals. Also that a kill, a power cut, a failing disk or a
+  second run leaves each lamp whole, with its tilt file.
+- That SOURCE stays unchanged, and that an overlap is found through links, `..` and letter case.
+  Folders are compared by identity, which should cover mounts too, but no test makes one. It can't
+  know that folders were moved after it looked, and doesn't check where you redirect its report.
 
 The tests and examples use made-up lamps, and no manufacturer's files.
