@@ -3,11 +3,11 @@ import io
 import printf
 import ./change
 import ./destination { Destination }
+import ./ies
 import ./ledger { Figures, Refusal, Row }
 import ./overlap { overlaps }
 import ./source { Entry, File, Source }
 import ./tidying { Settings }
-import ./ies
 
 // What ends a whole run. A lamp that fails only gets a row.
 pub type Stop =

@@ -64,6 +64,7 @@ pub fn Source.read(self, entry: Entry) -> Lamp {
     }
   }
 
+  claim if succeeds and result.fixture.header.tilt is not :in_file(_) { result.tilt is none }
   claim if succeeds and result.fixture.header.tilt is :in_file(name) {
     result.tilt is some(file)
       and file.path == beside(entry.path, name)
