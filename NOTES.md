@@ -1,10 +1,9 @@
 # Notes
 
 ## Open questions
-1. `library` never follows a link, yet a linked folder gets a row. May it ask what kind of thing a
-   link leads to? It does, and opens nothing there. Otherwise every link would need a row, even one
-   to a catalog.
-2. Is a tilt file whose name begins with a dot passed over? It's copied if a lamp names it.
+1. `--keep-light`'s factor can take a value past the chosen error. May it? It doesn't, since rule 2
+   still holds: such a lamp is trimmed less, and so keeps both its light and the error. Its file is
+   larger, and can be much larger with a floor.
 
 ## Rules that must always hold
 1. A file is only accepted, or written, if its number of brightness values equals its two angle
@@ -23,6 +22,8 @@
 10. Every lamp that `library` writes is whole, is just what `tidy` would write, and has its tilt file
     beside it, even if the run is cut short.
 11. No brightness at an original angle moves by more than its row says, measured as in rule 2.
+12. With `--keep-light`, the written file's total light is within 0.1% of my original's, as `check`
+    works them out before it rounds them. Without it, no value is scaled.
 
 ## Other rules
 - The error is a share of each value, and the floor is separate.
@@ -41,9 +42,9 @@
 - Types A and B, repeated or falling angles, negative values and text after the values are refused.
 - Of the symmetries that the values support, the one that leaves the fewest values is written. The
   range from 90 to 270 is only used if the original has it, since the 2002 edition dropped it.
-- Written values are the original's own, never averages. The exception is a plane at the end of a
-  symmetry's range that wasn't measured, which is interpolated and rounded. If that rounding would
-  exceed the error, the symmetry isn't used.
+- Without `--keep-light`, written values are the original's own, never averages. The exception is a
+  plane at the end of a symmetry's range that wasn't measured, which is interpolated and rounded. If
+  that rounding would exceed the error, the symmetry isn't used.
 - Reported candelas and lumens include the multiplier, but no ballast or tilt factor. Only
   `library` opens a tilt file, and it doesn't check what's in it.
 - A value that's exactly at a width's edge is inside the lobe. Of equally bright lobes, the first is
@@ -54,6 +55,16 @@
 - Output lines end with CR LF, and numbers wrap at 120 columns. A byte order mark and blanks at the
   ends of lines are dropped.
 
+## Other rules of `--keep-light`
+- A lamp is trimmed again, with half the error and half the floor each time, for as long as scaling
+  it would exceed the chosen error, still miss the light, or need a value above about 9.2 billion.
+  That includes a lamp that trimming left dark. If even an error of 0 won't do, it isn't trimmed.
+- The factor is a float, so a product that's short of a half by a trillionth of itself or less counts
+  as a half, and goes up.
+- If a lamp from 90 to 270 has no plane at 180, and has to be unfolded without trimming, its plane
+  at 0 repeats the last one before 360, and its plane at 360 repeats the first one after 0. Rounding
+  an interpolated plane could lose the light of a lamp whose values are below about 0.000001.
+
 ## Other rules of `library`
 - A link gets a row if it's named like a lamp, or leads to a folder. A pipe or a device that's named
   like a lamp is `unreadable`, and a real folder with such a name is entered.
@@ -63,6 +74,7 @@
 - A lamp with several faults gets the first of `unreadable`, `invalid`, `no-tilt` and `unwritable`.
 - A tilt file can't be a link, and its name can't end in `.ies` in any letter case. Nor can it be
   named like the draft that a killed run leaves, such as `.a.af63dc4c8601ec8c.saving~`.
+- A tilt file whose name begins with a dot is copied if a lamp names it.
 - The tilt file is saved before its lamp, and stays if saving the lamp then fails.
 - A dry run says `unwritable` if a link, a file or a folder is in the way. It doesn't foresee a
   refused permission or a full disk.
