@@ -1,4 +1,4 @@
-// Estimates for people to read. Nothing that's written to a file depends on them.
+// Estimates for people to read. Only `--keep-light` makes a file depend on one, the total light.
 import math { tau }
 import ./axis { Blend }
 import ./ies { Fixture }

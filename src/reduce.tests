@@ -1,4 +1,4 @@
-import ./renderer { model_brightness, model_mirrors }
+import ./renderer { expect_within, model_brightness, model_mirrors }
 import ./samples { coarse_grid, random_grid }
 import ./tolerance { Percent }
 import ./units { Angle, Brightness }
@@ -66,23 +66,7 @@ test "it finds the same where rounding matters" (seed: u32, layout: Layout) {
 fn expect_faithful(original: Grid, layout: Layout, tolerance: Tolerance) {
   written = reduce(original, layout, tolerance)
   if layout is :folded { expect written.value_count() <= original.value_count() }
-
-  for at, plane in original.planes {
-    for row, exact in plane {
-      (value, up) = (F64(exact), F64(original.vertical[row]))
-      allowed =
-        max(value * F64(tolerance.error), F64(tolerance.peak) * F64(tolerance.floor)) / 100.0
-
-      // This is for the model's own rounding.
-      limit = allowed + min(1e-10, F64(tolerance.peak) * 1e-12)
-      for around in model_mirrors(original, F64(original.horizontal[at])) {
-        expect (model_brightness(written, around, up) - value).abs() <= limit
-        for image in model_mirrors(written, around) {
-          expect (model_brightness(original, image, up) - value).abs() <= limit
-        }
-      }
-    }
-  }
+  expect_within(original, written, tolerance)
 }
 
 test "no other symmetry that could be written leaves fewer values" (seed: u32) {

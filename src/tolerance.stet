@@ -44,6 +44,10 @@ pub fn Tolerance.allows(self, original: Brightness, sample: Sample) -> Bool {
   difference.abs() <= i128(@allowance(original).units) * sample.weight
 }
 
+pub fn Tolerance.halved(self) -> Tolerance {
+  Tolerance { ..self, error: @error.div(2, :down), floor: @floor.div(2, :down) }
+}
+
 pub spec fn Tolerance.is_at_most(self, limit: Tolerance) -> Bool {
   @error <= limit.error and @floor <= limit.floor and @peak == limit.peak
 }

@@ -81,7 +81,7 @@ pub fn trim(original: Grid, symmetry: Symmetry, tolerance: Tolerance) -> Grid {
   }
 
   // A stricter first round stops one axis from using up the whole error.
-  kept = search.thin_both(kept, halved(tolerance))
+  kept = search.thin_both(kept, tolerance.halved())
   for _ in 1..max_rounds {
     // Every cell fits, since it's either one of the first or was tested when it was made.
     invariant if starts_close { search.fits(kept, tolerance) }
@@ -97,14 +97,6 @@ pub fn trim(original: Grid, symmetry: Symmetry, tolerance: Tolerance) -> Grid {
   }
 
   trimmed
-}
-
-fn halved(tolerance: Tolerance) -> Tolerance {
-  Tolerance {
-    ..tolerance,
-    error: tolerance.error.div(2, :down),
-    floor: tolerance.floor.div(2, :down),
-  }
 }
 
 fn find_targets(original: Grid, symmetry: Symmetry) -> List<Target> {

@@ -1,0 +1,60 @@
+// Chooses the grid to write when the total light has to be kept, as well as the error.
+import ./accuracy { is_symmetric, is_within, stays_close, supports }
+import ./grid { Grid }
+import ./ies { Fixture }
+import ./light { lumens }
+import ./reduce { Layout, reduce }
+import ./scaling { scale }
+import ./tolerance { Tolerance }
+
+const max_drift = 0.001
+
+// Scaling can take a value past the error. The lamp is then trimmed less, which leaves more room
+// for the factor, and tends to bring that closer to 1.
+pub fn reduce_keeping_light(original: Fixture, layout: Layout, chosen: Tolerance) -> Grid {
+  var tolerance = chosen
+  loop {
+    trimmed = reduce(original.grid, layout, tolerance)
+    if restore_light(original, trimmed) is some(grid) and is_acceptable(original, grid, chosen) {
+      return grid
+    }
+
+    if tolerance.error == 0 and tolerance.floor == 0 { break }
+    tolerance = tolerance.halved()
+  }
+
+  whole = if layout is :unfolded { unfold_exactly(original.grid) } else { original.grid }
+  if not is_acceptable(original, whole, chosen) { panic("an untrimmed lamp keeps its light") }
+  whole
+}
+
+// Returns none if the values would be too large, as they are if trimming left no light to scale.
+fn restore_light(original: Fixture, take trimmed: Grid) -> Grid? {
+  if has_same_light(original, trimmed) { return trimmed }
+  scale(trimmed, lumens(original) / lumens(Fixture { ..original, grid: trimmed }))
+}
+
+fn has_same_light(original: Fixture, grid: Grid) -> Bool {
+  wanted = lumens(original)
+  (lumens(Fixture { ..original, grid }) - wanted).abs() <= wanted * max_drift
+}
+
+fn is_acceptable(original: Fixture, grid: Grid, chosen: Tolerance) -> Bool {
+  has_same_light(original, grid)
+    and is_within(original.grid, grid, chosen)
+    and supports(original.grid, grid.symmetry, chosen)
+}
+
+// A lamp from 90 to 270 may have no plane that stands for 0, and rounding an interpolated one can
+// change its light. So each side of 0 gets the whole slope between the two planes around it, which
+// adds up to the same light.
+fn unfold_exactly(grid: Grid) -> Grid {
+  circle = grid.covering(:asymmetric)
+  if grid.symmetry is not :crosswise or grid.horizontal.has(180) { return circle }
+
+  last = circle.planes.size - 1
+  var planes = circle.planes
+  planes[0] = circle.planes[last - 1]
+  planes[last] = circle.planes[1]
+  Grid(circle.vertical, circle.horizontal, planes)
+}
