@@ -21,12 +21,14 @@ data Tidy {
   error: Percent = 1,  // how far each value may move, as a percentage of itself
   floor: Percent = 0,  // also allow any change up to this percentage of the peak
   unfold: Bool,        // write the full circle, and claim no symmetry
+  keep_light: Bool,    // scale the values, to keep the total light within 0.1%
 }
 
 data Library {
   error: Percent = 1,  // how far each value may move, as a percentage of itself
   floor: Percent = 0,  // also allow any change up to this percentage of the peak
   unfold: Bool,        // write the full circle, and claim no symmetry
+  keep_light: Bool,    // scale the values, to keep the total light within 0.1%
   dry_run: Bool,       // report, but change nothing
 }
 
@@ -69,7 +71,13 @@ fn main() -> u8 {
 }
 
 fn tidy_library(source: Path, dest: Path, options: Library) -> u8 {
-  settings = Settings { error: options.error, floor: options.floor, unfold: options.unfold }
+  settings = Settings {
+    error: options.error,
+    floor: options.floor,
+    unfold: options.unfold,
+    keep_light: options.keep_light,
+  }
+
   library.run(source, dest, settings, options.dry_run) catch stop {
     message: Text = match stop {
       :unreadable_source(e) => e.unquoted()
@@ -117,7 +125,12 @@ spec fn spares_original(source: Input, destination: Path, written: [u8]) -> Bool
 }
 
 fn tidy(file: cli.FileOrDash, options: Tidy) {
-  spec chosen = Settings { error: options.error, floor: options.floor, unfold: options.unfold }
+  spec chosen = Settings {
+    error: options.error,
+    floor: options.floor,
+    unfold: options.unfold,
+    keep_light: options.keep_light,
+  }
 
   // The rules hold between the bytes that were read and the bytes that are saved.
   claim before save(_, contents) {
@@ -139,7 +152,13 @@ fn tidy(file: cli.FileOrDash, options: Tidy) {
 
   input = read(file)
   original = parse(file, input.contents)
-  settings = Settings { error: options.error, floor: options.floor, unfold: options.unfold }
+  settings = Settings {
+    error: options.error,
+    floor: options.floor,
+    unfold: options.unfold,
+    keep_light: options.keep_light,
+  }
+
   tidied = tidying.rewrite(original, settings)
 
   out = options.out?.path()

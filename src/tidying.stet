@@ -1,11 +1,12 @@
 // Turns a lamp into the bytes of its tidy file.
 import ./change
+import ./conserve { reduce_keeping_light }
 import ./ies { Fixture }
-import ./reduce { reduce }
+import ./reduce { Layout, reduce }
 import ./rules
 import ./tolerance { Percent, Tolerance }
 
-pub data Settings { error: Percent, floor: Percent, unfold: Bool }
+pub data Settings { error: Percent, floor: Percent, unfold: Bool, keep_light: Bool }
 pub data Tidied { fixture: Fixture, contents: List<u8> }
 
 pub spec fn keeps_rules(original: Fixture, written: Fixture, settings: Settings) -> Bool {
@@ -27,7 +28,13 @@ pub fn rewrite(original: Fixture, settings: Settings) -> Tidied {
   claim change.are_comparable(original.grid, result.fixture.grid)
 
   tolerance = Tolerance { error: settings.error, floor: settings.floor, peak: original.grid.peak() }
-  grid = reduce(original.grid, if settings.unfold { :unfolded } else { :folded }, tolerance)
+  layout: Layout = if settings.unfold { :unfolded } else { :folded }
+  grid = if settings.keep_light {
+    reduce_keeping_light(original, layout, tolerance)
+  } else {
+    reduce(original.grid, layout, tolerance)
+  }
+
   fixture = Fixture { header: original.header, grid }
 
   // Reading the bytes back makes the checks on the grid hold for the file itself.

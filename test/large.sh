@@ -19,3 +19,11 @@ grep -q 'total light  *3141.6 lm' summary
 grep -q 'beam width 0-180  *120.0 deg' summary
 grep -q 'beam width at peak  *120.0 deg' summary
 [ "$(wc -c < small.ies)" -lt 300 ]
+
+# A coarser trim loses light, which --keep-light puts back. A flag may come before the folders.
+mkdir lib
+mv large.ies lib
+"$PROGRAM" library -e 5 lib plain > report
+awk -F, 'END { exit !($6 < 0.99 * $5) }' report
+"$PROGRAM" library -e 5 --keep-light lib kept > report
+awk -F, 'END { exit !($4 < 300 && $5 == 3141.6 && 3138.5 <= $6 && $6 <= 3144.7) }' report
