@@ -2,8 +2,7 @@
 
 ## Open questions
 1. `--keep-light`'s factor can take a value past the chosen error. May it? It doesn't, since rule 2
-   still holds: such a lamp is trimmed less, and so keeps both its light and the error. Its file is
-   larger, and can be much larger with a floor.
+   still holds: such a lamp is trimmed less, and so keeps both its light and the error.
 
 ## Rules that must always hold
 1. A file is only accepted, or written, if its number of brightness values equals its two angle
@@ -56,9 +55,9 @@
   ends of lines are dropped.
 
 ## Other rules of `--keep-light`
-- A lamp is trimmed again, with half the error and half the floor each time, for as long as scaling
-  it would exceed the chosen error, still miss the light, or need a value above about 9.2 billion.
-  That includes a lamp that trimming left dark. If even an error of 0 won't do, it isn't trimmed.
+- A lamp is trimmed again for as long as scaling it would exceed the chosen error, still miss the
+  light, or need a value above about 9.2 billion. That includes a lamp that trimming left dark. Each
+  try halves the floor, or the error once the floor is 0. If even 0 won't do, it isn't trimmed.
 - The factor is a float, so a product that's short of a half by a trillionth of itself or less counts
   as a half, and goes up.
 - If a lamp from 90 to 270 has no plane at 180, and has to be unfolded without trimming, its plane

@@ -20,12 +20,19 @@ pub fn reduce_keeping_light(original: Fixture, layout: Layout, chosen: Tolerance
     }
 
     if tolerance.error == 0 and tolerance.floor == 0 { break }
-    tolerance = tolerance.halved()
+    tolerance = tightened(tolerance)
   }
 
   whole = if layout is :unfolded { unfold_exactly(original.grid) } else { original.grid }
   if not is_acceptable(original, whole, chosen) { panic("an untrimmed lamp keeps its light") }
   whole
+}
+
+// The floor goes first, since a small one can add much light around a narrow beam. Halving the
+// error as often would leave too little of it to trim a noisy lamp at all.
+fn tightened(tolerance: Tolerance) -> Tolerance {
+  half = tolerance.halved()
+  if tolerance.floor > 0 { Tolerance { ..tolerance, floor: half.floor } } else { half }
 }
 
 // Returns none if the values would be too large, as they are if trimming left no light to scale.

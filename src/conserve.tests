@@ -26,6 +26,11 @@ test "a lamp is trimmed less if its factor would exceed the error" {
   expect kept(grid, 5) == Grid([0, 5, 10, 50, 90], [0], [[100.3, 96.31, 100.3, 104.3, 100.3]])
 }
 
+test "the floor is given up before the error, which still allows a fold" {
+  written = kept(Grid([0, 10, 20, 90], [0, 90], [[1000, 8, 0, 0], [1008, 8, 0, 0]]), 1, floor: 1)
+  expect written.vertical == [0, 10, 20, 90] and written.symmetry == :axial
+}
+
 test "a lamp that trimming would leave dark keeps its light" {
   grid = Grid([0, 45, 90], [0], [[0, 100, 0]])
   expect kept(grid, 100) == grid and kept(grid, 0, floor: 100) == grid
