@@ -1,19 +1,49 @@
 // Chooses the grid to write when the total light has to be kept, as well as the error.
-import ./accuracy { is_symmetric, is_within, stays_close, supports }
+import ./accuracy { is_within, stays_close, supports }
 import ./grid { Grid }
 import ./ies { Fixture }
 import ./light { lumens }
 import ./reduce { Layout, reduce }
+import ./rules
 import ./scaling { scale }
 import ./tolerance { Tolerance }
 
 const max_drift = 0.001
 
+// The total light is within 0.1% of the original's, as `check` works them out.
+pub spec fn keeps_light(original: Fixture, written: Fixture) -> Bool {
+  (lumens(written) - lumens(original)).abs() <= lumens(original) * 0.001
+}
+
 // Scaling can take a value past the error. The lamp is then trimmed less, which leaves more room
 // for the factor, and tends to bring that closer to 1.
 pub fn reduce_keeping_light(original: Fixture, layout: Layout, chosen: Tolerance) -> Grid {
+  claim keeps_light(original, Fixture { ..original, grid: result })
+  claim stays_close(original.grid, result, chosen)
+  claim rules.keeps_error(original.grid, result, chosen) by {
+    rules.closeness_keeps_error(original.grid, result, chosen)
+  }
+
+  claim rules.has_symmetry(original.grid, result.symmetry, chosen) by {
+    rules.support_gives_symmetry(original.grid, result.symmetry, chosen)
+  }
+
+  claim if chosen.floor == 0 { rules.keeps_dark(original.grid, result) } by {
+    rules.no_floor_keeps_dark(original.grid, result, chosen)
+  }
+
+  claim if layout is :unfolded { result.symmetry is :asymmetric }
+
+  // A lamp whose light is already close enough is left as it was trimmed.
+  spec usual = reduce(original.grid, layout, chosen)
+  claim if keeps_light(original, Fixture { ..original, grid: usual }) { result == usual }
+  claim terminates
+
   var tolerance = chosen
   loop {
+    invariant tolerance == chosen or not keeps_light(original, Fixture { ..original, grid: usual })
+    decreases tolerance.error.units + tolerance.floor.units
+
     trimmed = reduce(original.grid, layout, tolerance)
     if restore_light(original, trimmed) is some(grid) and is_acceptable(original, grid, chosen) {
       return grid

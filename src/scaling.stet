@@ -9,6 +9,10 @@ const float_slack = 1e-12
 
 // Returns none if a result isn't a brightness that a file can hold.
 pub fn scale(grid: Grid, factor: F64) -> Grid? {
+  claim if result is some(scaled) {
+    scaled.vertical == grid.vertical and scaled.horizontal == grid.horizontal
+  }
+
   var planes = List<Plane>()
   for plane in grid.planes {
     values = plane.filter_map(value => scale_value(value, factor))

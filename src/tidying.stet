@@ -1,6 +1,6 @@
 // Turns a lamp into the bytes of its tidy file.
 import ./change
-import ./conserve { reduce_keeping_light }
+import ./conserve { keeps_light, reduce_keeping_light }
 import ./ies { Fixture }
 import ./reduce { Layout, reduce }
 import ./rules
@@ -19,6 +19,7 @@ pub spec fn keeps_rules(original: Fixture, written: Fixture, settings: Settings)
     and rules.keeps_error(original.grid, written.grid, chosen)
     and rules.has_symmetry(original.grid, written.grid.symmetry, chosen)
     and (settings.floor > 0 or rules.keeps_dark(original.grid, written.grid))
+    and (not settings.keep_light or keeps_light(original, written))
 }
 
 pub fn rewrite(original: Fixture, settings: Settings) -> Tidied {
@@ -26,6 +27,17 @@ pub fn rewrite(original: Fixture, settings: Settings) -> Tidied {
     and saved == result.fixture
     and keeps_rules(original, saved, settings)
   claim change.are_comparable(original.grid, result.fixture.grid)
+
+  // Nothing is scaled unless that was asked for, and the light would otherwise be off.
+  spec chosen = Tolerance {
+    error: settings.error,
+    floor: settings.floor,
+    peak: original.grid.peak(),
+  }
+
+  spec trimmed = reduce(original.grid, if settings.unfold { :unfolded } else { :folded }, chosen)
+  spec usual = Fixture { ..original, grid: trimmed }
+  claim if not settings.keep_light or keeps_light(original, usual) { result.fixture == usual }
 
   tolerance = Tolerance { error: settings.error, floor: settings.floor, peak: original.grid.peak() }
   layout: Layout = if settings.unfold { :unfolded } else { :folded }
