@@ -31,6 +31,7 @@ removes the angles that a renderer's linear interpolation can stand in for.
 | `-e`, `--error PERCENT` | How far each brightness may move, as a percentage of itself. The default is 1. |
 | `--floor PERCENT` | Also allows any change up to this percentage of the peak. The default is 0. |
 | `--unfold` | Writes the full circle and claims no symmetry, which may make the file larger. |
+| `--keep-light` | Keeps the total light within 0.1% of the original's, which may make the file larger. |
 | `-o`, `--out PATH` | Where to write, in place of standard output. It can't be the original. |
 
 The error is measured from values rounded to 9 decimal places, so 6.1e-17 reads as 0, even with
@@ -43,6 +44,11 @@ beside 7.9, can be enough to rule out a symmetry. The summary goes to standard e
 A file with nothing to trim may grow, since it's always written in the tidy form, and never copied.
 Line ends become CR LF, exponents in angles and values are written out, and a full circle that left
 out 360 gains that plane.
+
+With `--keep-light`, a trimmed lamp whose total light is more than 0.1% off has every value
+multiplied by the one factor that restores it. The results are rounded to four significant digits,
+and nine places at most, and the multiplier stays as it was. Your error and floor still hold: if the
+factor would take a value past them, the lamp is trimmed less, which takes longer.
 
 ## Check files
 
@@ -76,7 +82,8 @@ can't print its report the code is 101, and a closed pipe ends either command wi
 
 `library SOURCE DEST` tidies every `.ies` file below SOURCE to the same path in DEST, and copies each
 one's tilt file beside it. It passes over lamps and folders whose names begin with a dot. It takes
-`tidy`'s `--error`, `--floor` and `--unfold`, and `--dry-run` reports without changing anything.
+`tidy`'s `--error`, `--floor`, `--unfold` and `--keep-light`, and `--dry-run` reports without
+changing anything.
 
 The CSV goes to standard output, and the explanations and totals to standard error. Lumens are the
 total light, and beam is the beam width at peak. `worst change` is the most that any brightness
@@ -108,6 +115,8 @@ that file is next saved.
   error.
 - With no floor, a direction that's listed or implied as 0 stays at 0.
 - The vertical range is the original's, and with `--unfold` the result is a full circle.
+- Without `--keep-light`, or if the light is already within 0.1%, the result is the trimmed table,
+  with nothing scaled.
 - Brightness here means the exact linear interpolation, along both axes, of the four values around a
   direction. The code is proved against a separate definition of that, in src/bilinear.stet. Nothing
   is promised between the original's angles, or for a renderer that interpolates in another way.
@@ -133,7 +142,8 @@ that file is next saved.
   sizes, and one valid brightness for each pair. The table holds those numbers in their order, and
   adds nothing but the plane at 360 that closes a circle. No contents make the reader panic.
 - No file is accepted or written whose multiplier, read to 9 places, is above 1,000,000.
-- The search for a smaller table ends with an answer for every table, and never panics.
+- The search for a smaller table ends with an answer for every table, and never panics. The
+  further tries of `--keep-light` are only proved to end.
 - If any value is above 0, the peak direction has the lamp's largest value, with ties settled as
   above, and both widths at the peak exist and are measured from that direction. If every value is
   0, none of the three exists.
@@ -147,6 +157,10 @@ The proofs don't cover running out of memory, or how long a run takes.
   about the written file rely on that check, and only tests say that it always passes.
 - Each proposed table is compared with the original. A fold can miss by a rounding, and then the
   next smallest is used. It's proved that one of them passes.
+- With `--keep-light`, the final table's total light is within 0.1% of the original's, as `check`
+  works them out, and it still keeps the error and has a symmetry that the values support. It's
+  proved that nothing is written without passing that check. If even the untrimmed lamp failed it,
+  the program would panic, and only tests say that it never does.
 
 **Only tested**
 - Splitting the text into a header and words, and turning each word into a number. So it's only
@@ -158,6 +172,7 @@ The proofs don't cover running out of memory, or how long a run takes.
   about the bytes that the one returns and the other is given.
 - That the total light and the widths are right. They're compared with lamps worked by hand, and
   with a separate, plain renderer.
+- The factor of `--keep-light`, its rounding, and how much less a lamp is trimmed when it must be.
 - That the report puts each figure in its row, and says `dark` just where there is none.
 - That the best symmetry is chosen, and no single further angle could be removed, unless the search
   stops at its limit of 50 rounds. The file isn't always the smallest possible.
