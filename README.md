@@ -108,47 +108,55 @@ that file is next saved.
 
 ## How sure it is
 
-**Proved of whatever `tidy` writes,** with both files as this program reads them
-- At every angle that the original lists or its symmetry implies, the result is within the error
-  that you chose. The floor is a share of the original's largest value.
+The proofs are about files as this program reads them. Turning their text into numbers, and reading
+your options, are only tested. Between listed angles, brightness means the exact linear
+interpolation of the four values around a direction, as src/bilinear.stet defines it. Nothing is
+promised between the original's angles, or for a renderer that interpolates in another way.
+
+**Proved of whatever `tidy` writes**
+- At every angle that the original lists or its symmetry implies, the brightness is within the error
+  that you chose, or within the floor if that allows more. This puts no limit on the widths, which
+  can jump, and a floor can change the total light greatly. The summary shows both.
 - The result claims a symmetry only if the original's values match their mirror images, within that
   error.
 - With no floor, a direction that's listed or implied as 0 stays at 0.
 - The vertical range is the original's, and with `--unfold` the result is a full circle.
-- Without `--keep-light`, or if the light is already within 0.1%, the result is the trimmed table,
-  with nothing scaled.
-- Brightness here means the exact linear interpolation, along both axes, of the four values around a
-  direction. The code is proved against a separate definition of that, in src/bilinear.stet. Nothing
-  is promised between the original's angles, or for a renderer that interpolates in another way.
-- `check` changes no file. `tidy` only writes, by `--out` or standard output, to a file that
-  it found not to be the one that it read. A pipe has no name, so there it spares any file that holds
-  exactly the bytes that came in, unless tidying left them as they were. It can't know that a pipe's
-  data was changed on the way, or that files were moved after it looked. In `tidy a > a`, the shell
-  empties the file before `tidy` starts.
+- The factor of `--keep-light` is never applied without that option. With it, the file is the same
+  as without it if the trimmed lamp's light is already within 0.1%.
+
+**Proved about your original**
+- `check` changes no file.
+- `tidy` looks before it writes, and won't write to the file that it read, by `--out` or by standard
+  output. It can't know if files are moved after it looks.
+- If the input is piped, `tidy` won't change a file that holds exactly the bytes that came in.
+- Two things can still destroy an original. One is a pipe that changes the bytes on the way, as in
+  `tidy a | tidy - -o a`. The other is `tidy a > a`, where the shell empties the file first.
 
 **Proved of `library`**
 - A lamp's bytes are those that `tidy` writes for the same lamp and settings, so the rules above
   about the result hold for it too. The only other file that's saved is its tilt file.
-- A lamp that names a tilt file is only saved once the bytes that were read from that file have been
-  saved at the same path in DEST, or found there. A lamp that's `written` or `current` has both.
+- A lamp that names a tilt file is only saved once an exact copy of that file is beside it in DEST.
+  A `written` or `current` row means that both were saved, or found there.
 - No brightness that the original lists or implies moves by more than the row's worst change, and
   0.01 less would understate it. That's measured from the values as they're read, to 9 places.
-- A dry run saves no file and makes no folder. DEST is the only folder that's opened for writing,
-  and nothing is saved, nor any CSV printed, until the search for an overlap has found none. That
-  the search is right is only tested.
+- A dry run saves no file and makes no folder.
+- DEST is the only folder that's opened for writing. Nothing is saved, and no CSV is printed, until
+  the search for an overlap has found none. That the search is right is only tested.
 
 **Also proved**
 - Once the header is read, a file is accepted just when it has valid lists of angles of the declared
   sizes, and one valid brightness for each pair. The table holds those numbers in their order, and
   adds nothing but the plane at 360 that closes a circle. No contents make the reader panic.
-- No file is accepted or written whose multiplier, read to 9 places, is above 1,000,000.
+- The program never works with a multiplier above 1,000,000. That it takes the multiplier from your
+  file correctly, and so refuses a file with a larger one, is only tested.
 - The search for a smaller table ends with an answer for every table, and never panics. The
   further tries of `--keep-light` are only proved to end.
 - If any value is above 0, the peak direction has the lamp's largest value, with ties settled as
   above, and both widths at the peak exist and are measured from that direction. If every value is
   0, none of the three exists.
 - Multiplying all of a lamp's values by one positive number leaves its widths exactly the same, as
-  long as the new values fit in 9 decimal places. Measuring a width never panics.
+  long as nothing is rounded. `--keep-light` does round, so it can change them.
+- Measuring a width never panics.
 
 The proofs don't cover running out of memory, or how long a run takes.
 
@@ -165,11 +173,11 @@ The proofs don't cover running out of memory, or how long a run takes.
 **Only tested**
 - Splitting the text into a header and words, and turning each word into a number. So it's only
   tested that keywords, tilt data and lamp figures come through as they were spelled.
-- That a multiplier up to the limit is accepted, and that one is refused if it's only above the
-  limit beyond its ninth place.
-- Reading the options, explaining mismatches, and which ranges of horizontal angles are valid.
-- That `read` and `save` in src/main.stet pass bytes from and to the file unchanged. The proofs are
-  about the bytes that the one returns and the other is given.
+- That a multiplier up to the limit is accepted.
+- Reading the options and passing them on to `library`, including `--dry-run`.
+- Explaining mismatches, and which ranges of horizontal angles are valid.
+- That `tidy` passes bytes unchanged from your file to the proved code, and from that to its output.
+- That trimming keeps the original's own values, and doesn't round or average them.
 - That the total light and the widths are right. They're compared with lamps worked by hand, and
   with a separate, plain renderer.
 - The factor of `--keep-light`, its rounding, and how much less a lamp is trimmed when it must be.
