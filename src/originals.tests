@@ -1,0 +1,71 @@
+// Points both commands at files that may be originals.
+import server/scenarios { main_host, read_file, run_command, write_file }
+import ./main
+
+fn lamp(counts: Str, lines: [Str], tilt: Str = "NONE") -> Text {
+  "IESNA:LM-63-2002\nTILT={tilt}\n1 -1 1 {counts} 1 2 0 0 0\n1 1 12\n{lines.join("\n")}\n"
+}
+
+fn with_crlf(text: Str) -> Text { text.replace("\n", "\r\n") }
+
+const flood = lamp("4 1", ["0 30 60 90", "0", "1000 705 400 0"])
+const small_flood = with_crlf(lamp("3 1", ["0 60 90", "0", "1000 400 0"]))
+const bay = lamp("3 1", ["0 45 90", "0", "500 400 0"], "mh.tlt")
+const tilt_table = "1\n3\n0 45 90\n1.0 .95 0.90\n"
+
+fn with_tool(scene: fn()) { scenarios.run(main.main, autostart: false, scene) }
+fn all_files() -> Map<Text, List<u8>> { main_host().edit_disk(disk => disk.files) }
+
+test "swapping a library's folders changes no file" with scenarios {
+  with_tool(() => {
+    write_file("small/flood.ies", small_flood)
+    write_file("small/hid/bay.ies", with_crlf(bay))
+    write_file("small/hid/mh.tlt", "1\n2\n0 90\n1.0 0.90\n")
+    write_file("small/miscounted.ies", small_flood)
+    write_file("lib/flood.ies", flood)
+    write_file("lib/hid/bay.ies", bay)
+    write_file("lib/hid/mh.tlt", tilt_table)
+    write_file("lib/miscounted.ies", flood.replace(" 4 1 ", " 5 1 "))
+
+    files = all_files()
+    outcome = run_command("library small lib {each("", "--dry-run")}")
+    expect outcome.exit_code == 3 and all_files() == files
+    expect outcome.stdout.lines()[1..] == [
+      "flood.ies,unwritable,,,,,,,",
+      "hid/bay.ies,unwritable,,,,,,,",
+      "miscounted.ies,unwritable,,,,,,,",
+    ]
+    expect outcome.stderr.lines()[0]
+      == "iesnorm: flood.ies: lib/flood.ies may be an original, since it isn't in the tidy form. "
+        + "You must remove it to have it replaced."
+  })
+}
+
+test "a library replaces just the files that are empty or tidy, and carries on" with scenarios {
+  with_tool(() => {
+    for name in ["crlf", "empty", "new", "padded", "same", "unfolded"] {
+      write_file("lib/{name}.ies", flood)
+    }
+
+    (crlf, padded) = (small_flood.replace("0 60 90", "0.0 60.0 90.0"), small_flood + "\r\n")
+    plane = "1000 705 400 0"
+    write_file("out/crlf.ies", crlf)
+    write_file("out/empty.ies", "")
+    write_file("out/padded.ies", padded)
+    write_file("out/same.ies", small_flood)
+    write_file("out/unfolded.ies", with_crlf(lamp("4 2", ["0 30 60 90", "0 360", plane, plane])))
+
+    outcome = run_command("library lib out")
+    expect outcome.exit_code == 3 and outcome.stderr.count("may be an original") == 2
+    expect outcome.stdout.lines()[1..] == [
+      "crlf.ies,unwritable,,,,,,,",
+      "empty.ies,written,83,83,2530.5,2522.4,100.3,100.0,0.50",
+      "new.ies,written,83,83,2530.5,2522.4,100.3,100.0,0.50",
+      "padded.ies,unwritable,,,,,,,",
+      "same.ies,current,83,83,2530.5,2522.4,100.3,100.0,0.50",
+      "unfolded.ies,written,83,83,2530.5,2522.4,100.3,100.0,0.50",
+    ]
+    expect read_file("out/crlf.ies") == crlf and read_file("out/padded.ies") == padded
+    for name in ["empty", "new", "unfolded"] { expect read_file("out/{name}.ies") == small_flood }
+  })
+}
