@@ -1,6 +1,7 @@
 // Compares lamps with their copies in DEST, and saves them there.
 import io
 import ./ledger { Status }
+import ./originals { is_replaceable }
 import ./source { File, Source, folder_of }
 
 pub type Destination {
@@ -19,6 +20,21 @@ spec fn is_in_place(file: File) -> Bool {
     or any io.Folder.read(_, path) returned held { path == file.path and held == file.contents }
 }
 
+// DEST was found to be missing, or else this path was, or a folder above it.
+spec fn is_vacant(path: Str) -> Bool {
+  (any io.Folder.open_to_read(_) failed e { e.reason is :missing })
+    or any io.Folder.stat(_, asked) returned none {
+      asked == path or (path.get(asked.size) == '/' and path.bytes[..asked.size] == asked.bytes)
+    }
+}
+
+// The lamp's place has been looked at, and nothing that may be an original would be lost there.
+spec fn has_room_for(lamp: File) -> Bool {
+  is_vacant(lamp.path) or any io.Folder.read(_, path) returned held {
+    path == lamp.path and (held == lamp.contents or is_replaceable(held))
+  }
+}
+
 pub fn Destination.update(edit self, source: Source, lamp: File, tilt: File?) -> Status {
   // It saves just these two files, and never the lamp without its tilt file.
   claim before io.Folder.save(_, path, data) {
@@ -31,6 +47,10 @@ pub fn Destination.update(edit self, source: Source, lamp: File, tilt: File?) ->
   claim if succeeds and result is :written | :current {
     is_in_place(lamp) and if tilt is some(file) { is_in_place(file) }
   }
+
+  // What may be an original stops the lamp and its tilt file, and a dry run says so too.
+  claim before io.Folder.save(_, _, _) { has_room_for(lamp) }
+  claim if succeeds { has_room_for(lamp) }
 
   // DEST is the only folder that's opened, and a dry run changes nothing in it.
   claim before io.Folder.open_to_read(path) { path == old @path }

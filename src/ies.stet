@@ -69,6 +69,11 @@ pub fn write(fixture: Fixture) -> List<u8> {
   out
 }
 
+// A file is in the tidy form if it's a valid lamp, and is just what `write` gives for that lamp.
+pub fn is_tidy(contents: [u8]) -> Bool {
+  (write(read(contents)) == contents) catch _ { false }
+}
+
 fn add_line(edit out: List<u8>, line: [u8]) {
   out.extend(line)
   out.extend(newline)

@@ -38,6 +38,26 @@ test "a written file reads back the same, and has no long line" (seed: u32) {
   expect contents.utf8_lossy().lines().all(line => line.size <= 120)
 }
 
+test "a written file is tidy, and no other spelling of its lamp is" (seed: u32) {
+  fixture = Fixture { ..read(messy), grid: random_grid(seed) }
+  text = write(fixture).utf8_lossy()
+  expect is_tidy(text)
+
+  respelled: List<Text> = [
+    "\u{feff}{text}",
+    "{text}\r\n",
+    "{text}\u{1a}",
+    text.trim_end(),
+    text.replace("\r\n", "\n"),
+    text.replace("IESNA91", "IESNA91 "),
+    text.replace("INCLUDE", "include"),
+    text.replace(" ", ","),
+    text.replace(" 9\r\n0 ", " 9 0 "),
+    text.replace(" 9\r\n0 ", " 9\r\n0.0 "),
+  ]
+  for other in respelled { expect read(other) == fixture and not is_tidy(other) }
+}
+
 test "swapped counts are explained" {
   expect read("TILT=NONE\n1 -1 1 1 3 1 2 0 0 0 1 1 9\n0 45 90 0 9 5 0") fails Invalid {
     details: [

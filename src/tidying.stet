@@ -26,6 +26,7 @@ pub fn rewrite(original: Fixture, settings: Settings) -> Tidied {
   claim ies.read(result.contents) returns saved
     and saved == result.fixture
     and keeps_rules(original, saved, settings)
+  claim ies.is_tidy(result.contents)  // So a later run may replace it.
   claim change.are_comparable(original.grid, result.fixture.grid)
 
   // Nothing is scaled unless that was asked for, and the light would otherwise be off.
