@@ -23,6 +23,9 @@
 11. No brightness at an original angle moves by more than its row says, measured as in rule 2.
 12. With `--keep-light`, the written file's total light is within 0.1% of my original's, as `check`
     works them out before it rounds them. Without it, no value is scaled.
+13. `library` never puts a lamp in place of a file that it found to be neither empty nor in the tidy
+    form.
+14. Every lamp that the program writes is in the tidy form, so I can rerun with other settings.
 
 ## Other rules
 - The error is a share of each value, and the floor is separate.

@@ -1,7 +1,7 @@
 // Compares lamps with their copies in DEST, and saves them there.
 import io
 import ./ledger { Status }
-import ./originals { is_replaceable }
+import ./originals { MayBeOriginal, is_replaceable }
 import ./source { File, Source, folder_of }
 
 pub type Destination {
@@ -67,10 +67,10 @@ pub fn Destination.update(edit self, source: Source, lamp: File, tilt: File?) ->
     io.Folder.sync_all,
   ]
 
-  has_lamp = @holds(source, lamp)
+  has_lamp = @holds_lamp(source, lamp)
   var has_tilt = true, had_tilt = true
   if tilt is some(file) {
-    has_tilt = @holds(source, file)
+    has_tilt = @holds_tilt(source, file)
     if not has_tilt { @stale_tilts.add(file.path) }
     had_tilt = not @stale_tilts.has(file.path)
   }
@@ -99,13 +99,35 @@ fn make_durable(folder: io.Folder, file: File, is_there: Bool) {
   }
 }
 
-// Says whether DEST has this file already. Fails if anything but a plain file is in its way.
-fn Destination.holds(self, source: Source, file: File) -> Bool {
-  folder = io.Folder.open_to_read(@path) catch io.Error { reason: :missing, .. } { return false }
-  for at, byte in file.path.bytes {
+// Says whether DEST has this lamp already. Fails if what's there instead has to stay.
+fn Destination.holds_lamp(self, source: Source, lamp: File) -> Bool {
+  (folder, older) = @look(source, lamp.path) else return false
+  held = folder.read(lamp.path) catch e {
+    if older.kind is :file { fail MayBeOriginal.unreadable(e) }
+    fail e
+  }
+
+  if held == lamp.contents { return true }
+  if not is_replaceable(held) { fail MayBeOriginal.untidy(folder.name_of(lamp.path)) }
+  false
+}
+
+// Says whether DEST has this tilt file already. Fails if anything but a plain file is there.
+fn Destination.holds_tilt(self, source: Source, tilt: File) -> Bool {
+  (folder, older) = @look(source, tilt.path) else return false
+  if older.kind is :file and older.size != tilt.contents.size { return false }
+
+  // A copy that can't be read may still be replaced.
+  (folder.read(tilt.path) == tilt.contents) catch io.Error { reason: :denied, .. } { false }
+}
+
+// Returns DEST and what it has at this path, if anything. Fails if the way there is blocked.
+fn Destination.look(self, source: Source, path: Str) -> (io.Folder, io.Stat)? {
+  folder = io.Folder.open_to_read(@path) catch io.Error { reason: :missing, .. } { return none }
+  for at, byte in path.bytes {
     if byte != '/' { continue }
-    above = file.path[..at]
-    found = folder.stat(above) else return false
+    above = path[..at]
+    found = try folder.stat(above)
     if found.kind is :link { fail folder.error(above, :link) }
     if found.kind is not :folder { fail folder.error(above, :not_folder) }
 
@@ -113,9 +135,6 @@ fn Destination.holds(self, source: Source, file: File) -> Bool {
     if source.has_folder(found) { fail folder.error(above, :denied) }
   }
 
-  older = folder.stat(file.path) else return false
-  if older.kind is :file and older.size != file.contents.size { return false }
-
-  // A copy that can't be read may still be replaced.
-  (folder.read(file.path) == file.contents) catch io.Error { reason: :denied, .. } { false }
+  older = try folder.stat(path)
+  (folder, older)
 }

@@ -1,9 +1,11 @@
 import file_details
 import system { FakeDisk }
 
+const tidy_lamp = "TILT=NONE\r\n1 -1 1 2 1 1 2 0 0 0\r\n1 1 9\r\n0 90\r\n0\r\n5 0\r\n"
+
 fn disk_with_library() -> FakeDisk {
   var disk = FakeDisk.new()
-  disk.write_file("lib/hid/a.ies", "original")
+  disk.write_file("lib/hid/a.ies", tidy_lamp)
   disk
 }
 
@@ -40,9 +42,24 @@ test "a tilt file that differed counts for every lamp that shares it" {
 test "an older lamp is replaced, and its tilt file isn't" {
   _ = run()
   tilt = io.stat("out/hid/mh.tlt")
-  io.save("out/hid/a.ies", "LAMP")
+  io.save("out/hid/a.ies", each(tidy_lamp, ""))
   expect run() == [:written, :current] and io.read_text("out/hid/a.ies") == "lamp"
   expect io.stat("out/hid/mh.tlt") == tilt
+}
+
+test "any other file stops the lamp and its tilt file" {
+  Fs.write_file("out/hid/a.ies", each("LAMP", "\n", tidy_lamp.trim_end()))
+  expect run(each(false, true)) fails MayBeOriginal.untidy("out/hid/a.ies")
+  expect Fs.changes_tried == 0
+}
+
+test "a lamp that can't be read stays, whatever it holds" {
+  Fs.write_file("out/hid/a.ies", each(tidy_lamp, "lamp", ""))
+  file_details.chmod("out/hid/a.ies", 0o200)
+
+  changes = Fs.changes_tried
+  expect run(each(false, true)) fails MayBeOriginal.unreadable(_)
+  expect Fs.changes_tried == changes
 }
 
 test "a link in the way stops the lamp before anything is written" {
@@ -66,7 +83,7 @@ test "an older copy that's a hard link to the original is replaced, and not writ
   io.make_folders("out/hid")
   file_details.make_hard_link("lib/hid/a.ies", "out/hid/a.ies")
   expect run() == [:written, :written]
-  expect io.read_text("lib/hid/a.ies") == "original" and io.read_text("out/hid/a.ies") == "lamp"
+  expect io.read_text("lib/hid/a.ies") == tidy_lamp and io.read_text("out/hid/a.ies") == "lamp"
 }
 
 test "a folder of SOURCE's that turns up below DEST isn't written to" {

@@ -5,6 +5,7 @@ import ./change
 import ./destination { Destination }
 import ./ies
 import ./ledger { Figures, Refusal, Row }
+import ./originals { MayBeOriginal }
 import ./overlap { overlaps }
 import ./source { Entry, File, Source }
 import ./tidying { Settings }
@@ -83,7 +84,12 @@ fn tidy_lamp(
 
   file = File { path: entry.path, contents: tidied.contents }
   status = destination.update(source, file, lamp.tilt) catch e {
-    fail Refusal { status: :unwritable, reason: "can't write {e}" }
+    reason: Text = match e {
+      MayBeOriginal(doubt) => doubt.explanation()
+      io.Error(problem) => "can't write {problem}"
+    }
+
+    fail Refusal { status: :unwritable, reason }
   }
 
   Row { path: entry.path, status, figures }

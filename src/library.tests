@@ -12,6 +12,8 @@ fn round_lamp(tilt: Str = "NONE", values: Str = "500 400 0") -> Text {
 
 const tilt_table = "1\n3\n0 45 90\n1.0 .95 0.90\n"
 
+const older_copy = round_lamp(values: "9 5 0").replace("\n", "\r\n")
+
 fn with_tool(scene: fn()) { scenarios.run(main.main, autostart: false, scene) }
 
 fn csv(rows: [Text]) -> Text {
@@ -118,18 +120,20 @@ test "an older copy is replaced, and all else in DEST is left alone" with scenar
     write_file("lib/empty.ies", "\n")
     write_file("lib/off.ies", round_lamp(values: "0 0 0"))
     write_file("lib/round.ies", round_lamp())
-    for name in ["blocked", "empty.ies", "keep.txt", "round.ies"] {
-      write_file("out/{name}", "old")
-    }
+    write_file("lib/untidy.ies", round_lamp())
+    write_file("out/round.ies", older_copy)
+    others = ["blocked", "empty.ies", "keep.txt", "untidy.ies"]
+    for name in others { write_file("out/{name}", "old") }
 
     stderr = expect_rows("library lib out --unfold", 3, [
       "blocked/a.ies,unwritable,,,,,,,",
       "empty.ies,invalid,,,,,,,",
       "off.ies,written,80,92,0.0,0.0,dark,dark,0.00",
       "round.ies,written,84,107,1638.6,1638.6,123.8,123.8,0.00",
+      "untidy.ies,unwritable,,,,,,,",
     ])
     expect stderr.contains(`blocked/a.ies: can't write "out/blocked": it isn't a folder`)
-    for name in ["blocked", "empty.ies", "keep.txt"] { expect read_file("out/{name}") == "old" }
+    for name in others { expect read_file("out/{name}") == "old" }
     for name in ["off.ies", "round.ies"] {
       expect read_file("out/{name}") == run_command("tidy lib/{name} --unfold").stdout
     }
@@ -177,7 +181,7 @@ test "whatever fails, a written lamp is whole and has its tilt file" with scenar
   set_time_limit(120s)
   with_tool(() => {
     add_lamps_with_one_tilt()
-    older: Text? = each(none, "old")
+    older: Text? = each(none, older_copy)
     if older is some(text) {
       for name in ["a.ies", "b.ies", "mh.tlt"] { write_file("out/hid/{name}", text) }
     }

@@ -36,7 +36,7 @@ test "swapping a library's folders changes no file" with scenarios {
       "miscounted.ies,unwritable,,,,,,,",
     ]
     expect outcome.stderr.lines()[0]
-      == "iesnorm: flood.ies: lib/flood.ies may be an original, since it isn't in the tidy form. "
+      == "iesnorm: flood.ies: lib/flood.ies isn't in the tidy form, so it may be an original. "
         + "You must remove it to have it replaced."
   })
 }
