@@ -1,5 +1,5 @@
 // Points both commands at files that may be originals.
-import server/scenarios { main_host, read_file, run_command, write_file }
+import server/scenarios { CommandResult, main_host, read_file, run_command, write_file }
 import ./main
 
 fn lamp(counts: Str, lines: [Str], tilt: Str = "NONE") -> Text {
@@ -67,5 +67,28 @@ test "a library replaces just the files that are empty or tidy, and carries on" 
     ]
     expect read_file("out/crlf.ies") == crlf and read_file("out/padded.ies") == padded
     for name in ["empty", "new", "unfolded"] { expect read_file("out/{name}.ies") == small_flood }
+  })
+}
+
+fn refusal(path: Str) -> CommandResult {
+  stderr = "iesnorm: {path} isn't in the tidy form, so it may be an original. "
+    + "You must remove it to have it replaced.\n"
+  CommandResult { exit_code: 2, stderr }
+}
+
+test "a pipeline doesn't replace the original that it began with" with scenarios {
+  with_tool(() => {
+    write_file("flood.ies", flood)
+    expect run_command("tidy - -o flood.ies", input: small_flood) == refusal("flood.ies")
+    expect read_file("flood.ies") == flood
+  })
+}
+
+test "--out doesn't replace a tilt file" with scenarios {
+  with_tool(() => {
+    write_file("bay.ies", bay)
+    write_file("mh.tlt", tilt_table)
+    expect run_command("tidy bay.ies -o mh.tlt") == refusal("mh.tlt")
+    expect read_file("mh.tlt") == tilt_table
   })
 }
