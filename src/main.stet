@@ -5,6 +5,7 @@ import printf
 import ./destination { Destination }
 import ./ies
 import ./library
+import ./originals { is_replaceable }
 import ./report
 import ./tidying { Settings, keeps_rules }
 import ./tolerance { Percent }
@@ -124,6 +125,15 @@ spec fn spares_original(source: Input, destination: Path, written: [u8]) -> Bool
     }
 }
 
+// If an ordinary file was found at this path, it was read, and a lamp may take its place.
+spec fn has_room(out: Path) -> Bool {
+  last io.stat(asked) returned found
+    and asked == out
+    and if found is some(existing) and existing.kind is :file {
+      last io.read(path, _) returned held and path == out and is_replaceable(held)
+    }
+}
+
 fn tidy(file: cli.FileOrDash, options: Tidy) {
   spec chosen = Settings {
     error: options.error,
@@ -145,6 +155,11 @@ fn tidy(file: cli.FileOrDash, options: Tidy) {
   claim before save(destination, contents) {
     last read returned source
       and spares_original(source, destination else standard_output, contents)
+  }
+
+  // Nor does it replace any other file that may be an original, wherever the input came from.
+  claim before save(destination, _) {
+    if destination is some(path) { has_room(path) }
   }
 
   claim if succeeds { save returned _ }
