@@ -23,8 +23,8 @@
 11. No brightness at an original angle moves by more than its row says, measured as in rule 2.
 12. With `--keep-light`, the written file's total light is within 0.1% of my original's, as `check`
     works them out before it rounds them. Without it, no value is scaled.
-13. `library` never puts a lamp in place of a file that it found to be neither empty nor in the tidy
-    form.
+13. `--out` and `library` never put a lamp in place of a file that they found to be neither empty
+    nor in the tidy form.
 14. Every lamp that the program writes is in the tidy form, so I can rerun with other settings.
 
 ## Other rules
@@ -54,6 +54,8 @@
 - A file's planes at 0 and 360 may differ. The peak can then be at 360, and the plane opposite 180
   is the one at 0.
 - If the input is piped, a copy of it counts as the original, and isn't overwritten either.
+- An `--out` that's a name for standard output or error, such as /dev/stdout, replaces nothing, so
+  it needn't lead to a tidy file.
 - Output lines end with CR LF, and numbers wrap at 120 columns. A byte order mark and blanks at the
   ends of lines are dropped.
 

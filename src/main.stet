@@ -5,7 +5,8 @@ import printf
 import ./destination { Destination }
 import ./ies
 import ./library
-import ./originals { is_replaceable }
+import ./links
+import ./originals { MayBeOriginal, is_replaceable }
 import ./report
 import ./tidying { Settings, keeps_rules }
 import ./tolerance { Percent }
@@ -127,11 +128,12 @@ spec fn spares_original(source: Input, destination: Path, written: [u8]) -> Bool
 
 // If an ordinary file was found at this path, it was read, and a lamp may take its place.
 spec fn has_room(out: Path) -> Bool {
-  last io.stat(asked) returned found
-    and asked == out
-    and if found is some(existing) and existing.kind is :file {
-      last io.read(path, _) returned held and path == out and is_replaceable(held)
-    }
+  any io.stat(asked) returned found {
+    asked == out
+      and if found is some(existing) and existing.kind is :file {
+        any io.read(path, _) returned held { path == out and is_replaceable(held) }
+      }
+  }
 }
 
 fn tidy(file: cli.FileOrDash, options: Tidy) {
@@ -159,7 +161,9 @@ fn tidy(file: cli.FileOrDash, options: Tidy) {
 
   // Nor does it replace any other file that may be an original, wherever the input came from.
   claim before save(destination, _) {
-    if destination is some(path) { has_room(path) }
+    if destination is some(path) {
+      has_room(path) or links.is_standard_stream(path) returned true
+    }
   }
 
   claim if succeeds { save returned _ }
@@ -195,6 +199,7 @@ fn save(out: Path?, contents: [u8]) {
 
 // Trimming loses measurements, and a second run in place would add to the first one's error.
 fn refuse_overwrite(input: Input, out: Path?, written: [u8]) {
+  replaced: List<u8> = if out is some(path) { read_replaced(path) } else { [] }
   is_harmful = would_overwrite(input, out else standard_output, written) catch e {
     fail Failure { exit_code: cannot_write, message: e.unquoted() }
   }
@@ -203,6 +208,23 @@ fn refuse_overwrite(input: Input, out: Path?, written: [u8]) {
     name = if out is none { "standard output" } else { "--out" }
     fail Failure { exit_code: cannot_start, message: "{name} would overwrite the original" }
   }
+
+  // This comes last, so that nobody is told to remove their input.
+  if out is some(path) and not is_replaceable(replaced) { fail refusal(:untidy(path.display())) }
+}
+
+// Returns what a save at this path would replace, which is nothing for a stream or a device.
+fn read_replaced(out: Path) -> List<u8> {
+  is_ordinary = (io.stat(out)?.kind == :file and not links.is_standard_stream(out)) catch e {
+    fail Failure { exit_code: cannot_write, message: e.unquoted() }
+  }
+
+  if not is_ordinary { return [] }
+  io.read(out) catch e { fail refusal(:unreadable(e)) }
+}
+
+fn refusal(doubt: MayBeOriginal) -> Failure {
+  Failure { exit_code: cannot_start, message: doubt.explanation() }
 }
 
 fn would_overwrite(input: Input, destination: Path, written: [u8]) -> Bool {

@@ -194,9 +194,9 @@ test "an original that's piped in isn't overwritten" with scenarios {
   })
 }
 
-test "a piped run replaces any other file, and can be repeated" with scenarios {
+test "a piped run replaces another tidy lamp, and can be repeated" with scenarios {
   with_tool(() => {
-    write_file("out.ies", oval.replace("Example", "Another"))
+    write_file("out.ies", tidy_oval.replace("Example", "Another"))
     for input in [oval, oval, tidy_oval] {
       expect run_command("tidy - -o out.ies", input: input).exit_code == 0
       expect read_file("out.ies") == tidy_oval
@@ -205,7 +205,10 @@ test "a piped run replaces any other file, and can be repeated" with scenarios {
 }
 
 test "whatever fails, the output is the old file or the new one" with scenarios {
-  with_tool(() => check_all_or_nothing("tidy oval.ies -o short.ies"))
+  with_tool(() => {
+    write_file("out.ies", tidy_oval.replace("Example", "Another"))
+    check_all_or_nothing("tidy oval.ies -o out.ies")
+  })
 }
 
 test "two runs with one output act as if they took turns" with scenarios {

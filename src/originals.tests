@@ -92,3 +92,29 @@ test "--out doesn't replace a tilt file" with scenarios {
     expect read_file("mh.tlt") == tilt_table
   })
 }
+
+test "--out replaces a file that's empty or tidy" with scenarios {
+  with_tool(() => {
+    older: Text = each("", with_crlf(flood.replace("1000 705 400", "900 600 300")))
+    write_file("old.ies", older)
+    expect run_command("tidy - -o old.ies", input: flood).exit_code == 0
+    expect read_file("old.ies") == small_flood
+  })
+}
+
+test "what's written with any options can be replaced with any others" with scenarios {
+  with_tool(() => {
+    write_file("lib/a.ies", lamp("3 3", ["0 45 90", "0 120 240", "900 470 0 ".repeat(3)]))
+    options = ["-e 0", "-e 5 --keep-light", "--floor 50", "--unfold"]
+    (first, second) = (each(options), each(options))
+    for command in [
+      "library lib out {first}",
+      "tidy lib/a.ies -o out/a.ies {second}",
+      "library lib out {first}",
+    ] {
+      expect run_command(command).exit_code == 0
+    }
+
+    expect read_file("out/a.ies") == run_command("tidy lib/a.ies {first}").stdout
+  })
+}

@@ -58,3 +58,20 @@ expect_exit 2 "$PROGRAM" tidy - -o original.ies <> original.ies
 cat original.ies | expect_exit 2 "$PROGRAM" tidy - -o link.ies
 cat original.ies | expect_exit 2 "$PROGRAM" tidy /dev/stdin -o original.ies
 cmp original.ies "$examples/downlight.ies"
+
+# A pipe may change the bytes on the way, but the original isn't in the tidy form.
+"$PROGRAM" tidy original.ies -e 5 2> summary | expect_exit 2 "$PROGRAM" tidy - -o original.ies
+expect_text err 'may be an original'
+ln -s original.ies 1
+for name in original.ies link.ies 1; do
+  expect_exit 2 sh -c '"$0" tidy small.ies -o "$1" >> original.ies' "$PROGRAM" "$name"
+done
+cmp original.ies "$examples/downlight.ies"
+
+# Standard output may follow any text, by whatever name it's reached.
+ln -s /dev/stdout stream
+for option in '' '-o /dev/stdout' '-o /dev/fd/1' '-o stream'; do
+  echo notes > log
+  expect_exit 0 sh -c '"$0" tidy original.ies --floor 0.01 $1 >> log' "$PROGRAM" "$option"
+  echo notes | cat - small.ies | cmp - log
+done
