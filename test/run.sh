@@ -75,3 +75,19 @@ for option in '' '-o /dev/stdout' '-o /dev/fd/1' '-o stream'; do
   expect_exit 0 sh -c '"$0" tidy original.ies --floor 0.01 $1 >> log' "$PROGRAM" "$option"
   echo notes | cat - small.ies | cmp - log
 done
+
+# A file on standard input is protected even if it's tidy, and some of it has been read already.
+for lamp in original.ies small.ies; do
+  for output in '-o a.ies' '>> a.ies'; do
+    for input in '< a.ies' '<> a.ies'; do
+      cp "$lamp" a.ies
+      expect_exit 2 sh -c "{ read -r edition; \"\$0\" tidy - $output; } $input" "$PROGRAM"
+      expect_text err 'would overwrite the original'
+      cmp a.ies "$lamp"
+    done
+  done
+done
+
+# The rest of it can still be tidied to another file.
+{ read -r edition; expect_exit 0 "$PROGRAM" tidy - --floor 0.01 -o a.ies; } < original.ies
+sed 1d small.ies | cmp - a.ies
