@@ -48,6 +48,7 @@ const invalid_file: u8 = 1
 const cannot_start: u8 = 2
 const cannot_write: u8 = 3
 
+const standard_input: Path = "/dev/stdin"
 const standard_output: Path = "/dev/stdout"
 
 data Failure { exit_code: u8, message: Text }
@@ -242,9 +243,12 @@ fn would_overwrite(input: Input, destination: Path, written: [u8]) -> Bool {
 }
 
 fn read(file: cli.FileOrDash) -> Input {
-  // A named file's identity is never left out, since that would let `tidy` treat it as a pipe.
-  claim if succeeds and file.path() is some(named) {
-    last io.stat(asked) returned found and asked == named and result.stat == found
+  // No input's identity is left out, since that would let `tidy` treat a file as a pipe.
+  claim if succeeds {
+    (last io.stat(asked) returned found
+        and asked == (file.path() else standard_input)
+        and result.stat == found)
+      or (file.path() is none and last io.File.stat returned opened and result.stat == opened)
   }
 
   read_input(file.path()) catch e {
