@@ -53,8 +53,9 @@ const standard_output: Path = "/dev/stdout"
 
 data Failure { exit_code: u8, message: Text }
 
-// `stat` is none for standard input, unless that's redirected from a file.
-data Input { contents: List<u8>, stat: io.Stat? }
+// `is_stream` says that standard input was read like a pipe. That may still be a file, such as one
+// that has been partly read already.
+data Input { contents: List<u8>, stat: io.Stat?, is_stream: Bool = false }
 
 // Only `tidy` and `library` change files, so their claims cover all that the program saves.
 claim never uses files except [files.read, save, Destination.update]
@@ -115,14 +116,13 @@ spec fn spares_original(source: Input, destination: Path, written: [u8]) -> Bool
   last io.stat(asked) returned found
     and asked == destination
     and if found is some(existing) and existing.kind is :file {
+      spares_copy = written == source.contents
+        or existing.size != source.contents.size
+        or (last io.read(path, _) returned held and path == destination and held != source.contents)
       if source.stat is some(identity) and identity.kind is :file {
-        not existing.is_same_file(identity)
+        not existing.is_same_file(identity) and (spares_copy or not source.is_stream)
       } else {
-        written == source.contents
-          or existing.size != source.contents.size
-          or (last io.read(path, _) returned held
-            and path == destination
-            and held != source.contents)
+        spares_copy
       }
     }
 }
@@ -232,7 +232,8 @@ fn would_overwrite(input: Input, destination: Path, written: [u8]) -> Bool {
   existing = io.stat(destination) else return false
   if existing.kind is not :file { return false }
   if input.stat is some(original) and original.kind is :file {
-    return existing.is_same_file(original)
+    if existing.is_same_file(original) { return true }
+    if not input.is_stream { return false }
   }
 
   // A pipe doesn't say where its bytes came from, so any file that holds them may be the original.
@@ -261,7 +262,8 @@ fn read_input(path: Path?) -> Input {
     return Input { contents: io.reader(named).read_all(), stat: io.stat(named) }
   }
 
-  redirected = io.open_stdin() else return Input { contents: io.read_stdin(), stat: none }
+  redirected = io.open_stdin()
+    else return Input { contents: io.read_stdin(), stat: io.stat(standard_input), is_stream: true }
   Input { contents: redirected.read_all(), stat: redirected.stat() }
 }
 

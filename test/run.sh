@@ -91,3 +91,9 @@ done
 # The rest of it can still be tidied to another file.
 { read -r edition; expect_exit 0 "$PROGRAM" tidy - --floor 0.01 -o a.ies; } < original.ies
 sed 1d small.ies | cmp - a.ies
+
+# What's read like a pipe protects a copy of itself too.
+cp small.ies a.ies
+expect_exit 2 "$PROGRAM" tidy - -e 5 -o a.ies <> small.ies
+cat small.ies | expect_exit 2 "$PROGRAM" tidy - -e 5 -o a.ies
+cmp a.ies small.ies
