@@ -186,6 +186,45 @@ test "a multiplier of exactly a million is accepted, and values are still rounde
   })
 }
 
+fn three_planes(horizontal: Str, peak: Int = 1000) -> Text {
+  "IESNA:LM-63-2002\nTILT=NONE\n1 -1 1 3 3 1 2 0 0 0\n1 1 12\n0 45 90\n{horizontal}\n"
+    + "100 100 0\n100 {peak} 0\n100 100 0\n"
+}
+
+test "every command refuses angles that end near 180, or short of 240" with scenarios {
+  with_tool(() => {
+    last = each("179.99998", "180.00002", "239.999999")
+    write_file("lib/a.ies", three_planes("0 90 {last}"))
+    for command in ["check lib/a.ies", "tidy lib/a.ies", "library lib out"] {
+      run = run_command(command)
+      expect run.exit_code == 1 and run.stderr.contains("angles run from 0 to {last}\n")
+    }
+  })
+}
+
+test "a half circle is accepted, and so is a circle in thirds" with scenarios {
+  with_tool(() => {
+    expect run_command("check -", input: three_planes("0 90 180")).stdout.contains(" 1885.2 lm\n")
+    expect run_command("check -", input: three_planes("0 120 240", peak: 824)).stdout == """
+      standard input
+        symmetry             none
+        vertical angles      3
+        horizontal angles    4
+        brightness values    12
+        peak                 824.0 cd
+        peak direction       120 horizontal, 45 vertical
+        total light          1193.7 lm
+        beam width 0-180     51.2 deg
+        beam width 90-270    49.1 deg
+        beam width at peak   48.1 deg
+        field width 0-180    154.7 deg
+        field width 90-270   146.6 deg
+        field width at peak  138.4 deg
+
+      """
+  })
+}
+
 test "an original that's piped in isn't overwritten" with scenarios {
   with_tool(() => {
     expect run_command("tidy - -o oval.ies", input: oval)
