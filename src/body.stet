@@ -76,6 +76,13 @@ pub fn read(counts: Counts, body: [Word]) -> Grid {
   claim if succeeds { holds_words(result, counts, body) }
   claim never panics
 
+  // No circle is closed across a gap of more than 120 degrees.
+  claim if succeeds {
+    every added in counts.horizontal..result.horizontal.size {
+      result.horizontal[added] - result.horizontal[added - 1] <= 120
+    }
+  }
+
   if body.size != counts.angles() + counts.values() {
     fail Invalid { message: "the declared counts don't match the data" }
   }
