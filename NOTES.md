@@ -26,6 +26,7 @@
 13. `--out` and `library` never put a lamp in place of a file that they found to be neither empty
     nor in the tidy form.
 14. Every lamp that the program writes is in the tidy form, so I can rerun with other settings.
+15. No circle is closed across a gap of more than 120 degrees.
 
 ## Other rules
 - The error is a share of each value, and the floor is separate.
@@ -39,8 +40,8 @@
   beyond about 1e308, even the multiplier, is refused as not being a number.
 - Vertical angles may span any range within 0 to 180, but there must be two or more. The lamp is
   dark outside that range, and both of its ends are always kept.
-- Horizontal angles from 0 that end between 180 and 360 are a full circle. The plane at 0 is
-  repeated at 360, and is counted in the report and written.
+- A circle that leaves out 360 has its plane at 0 repeated there, which is counted in the report.
+  A file that lists 360 itself may have gaps of any width.
 - Types A and B, repeated or falling angles, negative values and text after the values are refused.
 - Of the symmetries that the values support, the one that leaves the fewest values is written. The
   range from 90 to 270 is only used if the original has it, since the 2002 edition dropped it.

@@ -119,8 +119,9 @@ pub fn is_horizontal_range(first: Angle, last: Angle) -> Bool {
   Symmetry.of_range(first, last) is not none or is_open_circle(first, last)
 }
 
-// Older editions let a full circle leave out 360, which repeats 0.
-fn is_open_circle(first: Angle, last: Angle) -> Bool { first == 0 and 180 < last < 360 }
+// Older editions let a full circle leave out 360, which repeats 0. Angles that stop short of 240
+// may be meant as a half circle, and closing that would lose its mirror image.
+pub fn is_open_circle(first: Angle, last: Angle) -> Bool { first == 0 and 240 <= last < 360 }
 
 fn read_vertical(words: [Word]) -> List<Angle> {
   if words.size < 2 {

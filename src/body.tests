@@ -32,7 +32,10 @@ test is_horizontal_range {
   0, 90         => true
   0, 179.999999 => false
   0, 180        => true
-  0, 180.000001 => true
+  0, 180.000001 => false
+  0, 239.999999 => false
+  0, 240        => true
+  0, 359.999999 => true
   0, 360        => true
   0.000001, 270 => false
   90, 90        => false

@@ -1,7 +1,7 @@
 // Explains how a file's data differs from its declared counts. Nothing marks where one list ends
 // and the next begins, so the clues are that angles rise, and that the sizes have to multiply out.
 import ./axis
-import ./body { is_horizontal_range, rising_angles }
+import ./body { is_horizontal_range, is_open_circle, rising_angles }
 import ./header { Count, Counts }
 import ./symmetry { Symmetry }
 import ./units { Angle, plain }
@@ -118,7 +118,7 @@ fn likely_vertical(numbers: [Word]) -> List<Angle> {
 // circle that leaves out 360 ends one step short of it.
 fn likely_horizontal(rising: [Angle]) -> [Angle] {
   for at, angle in reverse rising {
-    is_one_short = at > 0 and angle - rising[at - 1] == 360 - angle
+    is_one_short = at > 0 and angle - rising[at - 1] == 360 - angle and is_open_circle(0, angle)
     if is_one_short or Symmetry.of_range(rising[0], angle) is not none { return rising[..at + 1] }
   }
 

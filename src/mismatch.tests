@@ -66,6 +66,11 @@ test "a circle that stops short of 360 is counted to its end" {
     == "It seems to list 4 horizontal angles, ending at 270."
 }
 
+test "a value that's too low to end a circle isn't taken for its last angle" {
+  expect clues(2, 3, "0 90  0 90" + " 225 0".repeat(3))
+    == "It seems to list 2 horizontal angles, ending at 90."
+}
+
 // Every kind of range, with vertical ones that end below, at and above a horizontal one's start.
 const vertical_lists: List<Text> = ["0 30 60", "10 89", "0 45 90", "0 90 135 180", "90 180"]
 
