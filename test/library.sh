@@ -49,6 +49,12 @@ expect_rows 0 d.ies,written elsewhere named
 expect_rows 3 d.ies,unwritable elsewhere out/a.ies
 expect_rows 3 d.ies,unwritable elsewhere out/a.ies/below
 
+# A link to a catalog is passed over in silence, even if its name looks like a Windows path.
+echo catalog > real.pdf
+ln -s ../real.pdf 'elsewhere/docs\..\cat.pdf'
+expect_rows 0 d.ies,current elsewhere named
+[ "$(wc -l < err)" = 1 ]
+
 # There are more lamps than the program may have files open.
 mkdir -p big/0
 echo 1 > big/0/mh.tlt
