@@ -50,6 +50,22 @@ test "linked lamps and folders are unreadable, and other links are passed over" 
   expect refusals() == paths()[..4].map(path => (path, Status.unreadable))
 }
 
+// Each of these means something in a path, on some system, or isn't UTF-8.
+const odd_pieces: List<Text> = [`\`, ".", "..", ":", " ", "~", system.decode_file_name([0xb0])]
+
+test "a link's row depends on what it leads to, however it and its folder are named" {
+  name = "a{each(odd_pieces)}{each(odd_pieces)}{each(odd_pieces)}"
+  add_lamp("elsewhere/b.ies")
+  add_lamp("lib/{name}/a.ies")
+  for start in [name, "{name}/"] {
+    file_details.make_symlink("/here/elsewhere", system.any_path("lib/{start}folder"))
+    file_details.make_symlink("/here/elsewhere/b.ies", system.any_path("lib/{start}file"))
+    file_details.make_symlink("/here/gone", system.any_path("lib/{start}gone"))
+  }
+
+  expect Set.of(paths()) == Set.of(["{name}/a.ies", "{name}/folder", "{name}folder"])
+}
+
 test "a lamp or a folder that's forbidden is unreadable" {
   for path in ["lib/a.ies", "lib/b/c.ies", "lib/d.ies"] { add_lamp(path) }
   file_details.chmod("lib/a.ies", 0o200)
