@@ -50,8 +50,9 @@ fn is_lamp_name(name: [u8]) -> Bool { name.last_items(4).equals_no_case_ascii(".
 // A linked folder gets a row, and a link to a catalog doesn't. So this asks what kind of thing is
 // at the other end, without opening it.
 fn may_lead_to_folder(library: Path, link: Str) -> Bool {
-  path = library.inside(link) else panic("a listed name is inside its folder")
-  (io.stat(path.any_links())?.kind == :folder) catch e { e.reason is not :invalid | :not_folder }
+  // `Path.any_links` won't do, since it leaves out names that have .. beside a backslash.
+  path = system.any_path("{library.display()}/{link}")
+  (io.stat(path)?.kind == :folder) catch e { e.reason is not :invalid | :not_folder }
 }
 
 // Says whether this is one of the library's folders, whatever name it was reached by.
