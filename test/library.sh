@@ -26,7 +26,7 @@ ln -s ../elsewhere out/sub
 ln -s lib alias
 ln -s lib/new dangling
 
-for dest in lib alias/sub lib/./new lib/./new/./deep alias/new/deep dangling . /; do
+for dest in lib alias/sub lib/./new lib/./new/./deep alias/new/deep dangling dangling/x . /; do
   expect_rows 2 '' lib "$dest"
   [ ! -s report ]
   grep -q 'DEST overlap: they' err
