@@ -76,6 +76,8 @@
 - SOURCE and DEST may themselves be links. If it can't be told whether they overlap, as for
   `missing/../out` or `missing/.`, the exit code is 2. If DEST is a file or can't be made, its lamps
   are `unwritable`. DEST is only made once there's a lamp to write.
+- A DEST at or below a dangling link overlaps if the link points into SOURCE, and otherwise can't be
+  made.
 - A lamp with several faults gets the first of `unreadable`, `invalid`, `no-tilt` and `unwritable`.
 - A tilt file can't be a link, and its name can't end in `.ies` in any letter case. Nor can it be
   named like the draft that a killed run leaves, such as `.a.af63dc4c8601ec8c.saving~`.

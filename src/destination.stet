@@ -1,6 +1,7 @@
 // Compares lamps with their copies in DEST, and saves them there.
 import io
 import ./ledger { Status }
+import ./links
 import ./originals { MayBeOriginal, is_replaceable }
 import ./source { File, Source, folder_of }
 
@@ -79,6 +80,9 @@ pub fn Destination.update(edit self, source: Source, lamp: File, tilt: File?) ->
   if @is_dry_run {
     return if is_current { :current } else { :planned }
   }
+
+  // No folder can be made through such a link, and trying would print advice about package.stet.
+  if links.dangles(@path) { fail io.error(@path, :missing) }
 
   folder = io.Folder.open_or_create(@path)
   parent = folder_of(lamp.path)

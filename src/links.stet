@@ -1,13 +1,40 @@
 // Follows symbolic links one at a time, to learn what can't be told from the file at their end.
+// `file_details.resolve_link` won't do, as it's denied for a link that the program may only read.
 import file_details
 import io
 import system
 
 // Linux follows no more than this many in one path.
-const max_links = 40
+pub const max_links = 40
 
-// Says whether the path is a name for standard output or error, as /dev/stdout is. The own name of
-// a file that one of those is redirected to doesn't count.
+// Returns the path that a link holds, or none if the last name in this path isn't a link.
+pub fn follow(path: Path) -> Path? {
+  link = beside(path, (try path.name()).bytes)  // This drops a final slash, which would follow it.
+  if file_details.metadata(link, follow: false)?.kind != :link { return none }
+  beside(link, file_details.link_target(link))
+}
+
+// Returns what the text means in the folder that holds this path.
+fn beside(path: Path, text: [u8]) -> Path {
+  name = system.decode_file_name(text)
+  system.any_path(if name.starts_with("/") { name } else { "{folder_of(path).display()}/{name}" })
+}
+
+pub fn folder_of(path: Path) -> Path { path.parent() else "." }
+
+// Says whether the path is a link that leads nowhere, or is below one.
+pub fn dangles(path: Path) -> Bool {
+  var place = path
+  while io.stat(place) is none {
+    if follow(place) is not none { return true }
+    place = place.parent() else return false
+  }
+
+  false
+}
+
+// Says whether the path is a name for standard output or error, as /dev/stdout is. If one of those
+// is redirected to a file, that file's own name doesn't count.
 pub fn is_standard_stream(path: Path) -> Bool {
   var place = path
   for _ in 0..=max_links {
@@ -22,14 +49,3 @@ pub fn is_standard_stream(path: Path) -> Bool {
 
   fail io.error(path, :invalid)
 }
-
-// Returns the path that a link holds, or none if this isn't a link.
-fn follow(link: Path) -> Path? {
-  if file_details.metadata(link, follow: false)?.kind != :link { return none }
-
-  target = system.decode_file_name(file_details.link_target(link))
-  if target.starts_with("/") { return system.any_path(target) }
-  system.any_path("{folder_of(link).display()}/{target}")
-}
-
-fn folder_of(path: Path) -> Path { path.parent() else "." }

@@ -1,8 +1,8 @@
 // Tells whether SOURCE and DEST overlap. It compares the folders themselves and not their paths,
 // since a link, a mount or another letter case can give one folder several names.
-import file_details
 import io
 import system
+import ./links
 import ./source { Source }
 
 // DEST needn't exist yet. This fails if it can't tell.
@@ -17,20 +17,16 @@ pub fn overlaps(source: Source, source_path: Path, destination: Path) -> Bool {
 
 // Returns the path itself, or else the place below which it would be made.
 fn nearest_existing(path: Path) -> Path {
-  var place = path
+  var place = path, followed = 0
   while look(place) is none {
-    named = past_dangling_link(place)
-    if named.name() is none { fail io.error(place, :missing) }  // It ends in . or ..
-    place = named.parent() else "."
+    if place.name() is none { fail io.error(place, :missing) }  // It ends in . or ..
+    target = links.follow(place) catch io.Error { reason: :denied, .. } { none }
+    if target is not none { followed += 1 }
+    if followed > links.max_links { fail io.error(path, :invalid) }
+    place = target else links.folder_of(place)
   }
 
   place
-}
-
-fn past_dangling_link(path: Path) -> Path {
-  file_details.resolve_link(path) catch e {
-    if e.reason is :denied | :not_folder | :missing { path } else { fail e }
-  }
 }
 
 // Nothing can be written at a path that's out of reach, so it counts as missing.
