@@ -1,8 +1,8 @@
 # Notes
 
 ## Open questions
-1. `--keep-light`'s factor can take a value past the chosen error. May it? It doesn't, since rule 2
-   still holds: such a lamp is trimmed less, and so keeps both its light and the error.
+1. A tilt file has no tidy form. Should one in DEST be protected too? It isn't: if a lamp that names
+   it may be saved, it's replaced, even if a lamp that had to stay shares it.
 
 ## Rules that must always hold
 1. A file is only accepted, or written, if its number of brightness values equals its two angle
@@ -54,7 +54,9 @@
   measured, going up the plane at 0, 90 or the peak, and down the opposite one.
 - A file's planes at 0 and 360 may differ. The peak can then be at 360, and the plane opposite 180
   is the one at 0.
-- If the input is piped, a copy of it counts as the original, and isn't overwritten either.
+- If the input is piped, a copy of it counts as the original, and isn't overwritten either. The same
+  goes for a file on standard input that has been partly read, or is open for writing too.
+- An `--out` that's the input, or such a copy, is refused without the advice to remove it.
 - An `--out` that's a name for standard output or error, such as /dev/stdout, replaces nothing, so
   it needn't lead to a tidy file.
 - Output lines end with CR LF, and numbers wrap at 120 columns. A byte order mark and blanks at the
@@ -84,7 +86,7 @@
 - A tilt file whose name begins with a dot is copied if a lamp names it.
 - The tilt file is saved before its lamp, and stays if saving the lamp then fails.
 - A dry run says `unwritable` if a link, a file or a folder is in the way. It doesn't foresee a
-  refused permission or a full disk.
+  refused write, a full disk, or a DEST at or below a dangling link.
 - A dark lamp's beam is `dark`. A name is printed as its own bytes, and CR counts as a line break.
 - The total bytes are those of the rows that have figures, including `current` and `planned` ones.
 - If the report can't be printed, the run stops there with exit code 3.

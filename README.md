@@ -32,7 +32,7 @@ removes the angles that a renderer's linear interpolation can stand in for.
 | `--floor PERCENT` | Also allows any change up to this percentage of the peak. The default is 0. |
 | `--unfold` | Writes the full circle and claims no symmetry, which may make the file larger. |
 | `--keep-light` | Keeps the total light within 0.1% of the original's, which may make the file larger. |
-| `-o`, `--out PATH` | Where to write, in place of standard output. It can't be the original. |
+| `-o`, `--out PATH` | Where to write, in place of standard output. It can't be the original, or a file that may be one. |
 
 The error is measured from values rounded to 9 decimal places, so 6.1e-17 reads as 0, even with
 `--error 0`. Every command refuses a file whose multiplier is above 1,000,000 as invalid, so a value
@@ -60,6 +60,10 @@ factor would take a value past them, the lamp is trimmed less, which takes longe
       With the angles that makes 20 numbers, but it has 17.
       The data exactly fits 5 vertical x 2 horizontal angles, so the vertical count may be wrong.
 
+Horizontal angles may be 0 alone, or run from 0 to 90, 0 to 180, 90 to 270 or 0 to 360. A circle
+that leaves out 360 must reach at least 240, as `0 120 240` does. Every command refuses angles that
+end above 180 and below 240 as invalid.
+
 The peak direction is the pair of listed angles that has the largest value. A tie goes to the lowest
 horizontal angle, and then to the lowest vertical one.
 
@@ -69,8 +73,9 @@ one, which may come from symmetry or interpolation. The beam ends at 50% of the 
 field at 10%. A cut with no light is `dark`, and so is the direction if every value is 0.
 
 `check` and `tidy` read standard input for `-`. They exit with 1 for an invalid file, 2 for a wrong
-command line or a file that can't be read, and 3 if `tidy` can't write its output. If `check`
-can't print its report the code is 101, and a closed pipe ends either command with 141.
+command line, a file that can't be read or an output that may be an original, and 3 if `tidy` can't
+write its output. If `check` can't print its report the code is 101, and a closed pipe ends either
+command with 141.
 
 ## Tidy a library
 
@@ -97,7 +102,7 @@ moved, at the angles that the original lists or implies, as a percentage of its 
 | `invalid` | `check` would refuse it. | 1 |
 | `no-tilt` | Its tilt file isn't a readable file beside it, or the name holds `/` or `\`, or ends in `.ies`. | 1 |
 | `unreadable` | The lamp or folder can't be read, or is a link. | 2 |
-| `unwritable` | It or its tilt file can't be written, or a link in DEST is in the way. | 3 |
+| `unwritable` | It or its tilt file can't be written, a link in DEST is in the way, or the file in its place may be an original. | 3 |
 
 A lamp that fails keeps any older copy. The run carries on, and exits with the highest code. If
 SOURCE can't be read, or the two folders overlap, it exits with 2 before writing anything.
@@ -105,6 +110,24 @@ SOURCE can't be read, or the two folders overlap, it exits with 2 before writing
 Nothing is read or written through a link below either folder. A link in SOURCE is only asked
 whether it leads to a folder. A run that's killed may leave a hidden draft in DEST, which goes when
 that file is next saved.
+
+## What may be replaced
+
+A lamp only replaces a file that's empty or in the *tidy form*: a valid lamp whose bytes are exactly
+what the program would write for it, with nothing trimmed or folded. Every lamp that the program
+writes is in that form, so you can rerun with other settings.
+
+Any other file may be an original, so it stays, as does one that can't be read. You must remove it
+to have it replaced. `tidy --out` exits with 2, wherever its input came from. `library` gives the
+lamp an `unwritable` row, in a dry run too, and saves no tilt file for it.
+
+These can still replace or damage an original:
+- **It happens to be in the tidy form.** `tidy` won't write to the file that it read, but swapped
+  folders, a wrong `--out` or `tidy a | tidy - -o a` will replace it.
+- **You redirect output to it.** The rule doesn't apply to standard output, and in `tidy a > a` the
+  shell empties the file before the program starts.
+- **It's a tilt file in DEST,** and a lamp that may be saved there has a different one of that name.
+- **It's put in place during a run,** after the program has looked there.
 
 ## How sure it is
 
@@ -120,6 +143,7 @@ promised between the original's angles, or for a renderer that interpolates in a
 - The result claims a symmetry only if the original's values match their mirror images, within that
   error.
 - With no floor, a direction that's listed or implied as 0 stays at 0.
+- It's in the tidy form.
 - The vertical range is the original's, and with `--unfold` the result is a full circle.
 - The factor of `--keep-light` is never applied without that option. With it, the file is the same
   as without it if the trimmed lamp's light is already within 0.1%.
@@ -129,8 +153,10 @@ promised between the original's angles, or for a renderer that interpolates in a
 - `tidy` looks before it writes, and won't write to the file that it read, by `--out` or by standard
   output. It can't know if files are moved after it looks.
 - If the input is piped, `tidy` won't change a file that holds exactly the bytes that came in.
-- Two things can still destroy an original. One is a pipe that changes the bytes on the way, as in
-  `tidy a | tidy - -o a`. The other is `tidy a > a`, where the shell empties the file first.
+- `--out` only replaces an ordinary file after reading it, and finding it empty or tidy. Telling
+  such a file from a name for a standard stream, like /dev/stdout, is only tested.
+- `library` only saves a lamp or its tilt file, or gives it a row with figures, after finding that
+  the lamp's place in DEST is vacant, or holds an empty or tidy file.
 
 **Proved of `library`**
 - A lamp's bytes are those that `tidy` writes for the same lamp and settings, so the rules above
@@ -147,6 +173,7 @@ promised between the original's angles, or for a renderer that interpolates in a
 - Once the header is read, a file is accepted just when it has valid lists of angles of the declared
   sizes, and one valid brightness for each pair. The table holds those numbers in their order, and
   adds nothing but the plane at 360 that closes a circle. No contents make the reader panic.
+- No circle is closed across a gap of more than 120 degrees.
 - The program never works with a multiplier above 1,000,000. That it takes the multiplier from your
   file correctly, and so refuses a file with a larger one, is only tested.
 - The search for a smaller table ends with an answer for every table, and never panics. The
@@ -185,8 +212,9 @@ The proofs don't cover running out of memory, or how long a run takes.
 - That the best symmetry is chosen, and no single further angle could be removed, unless the search
   stops at its limit of 50 rounds. The file isn't always the smallest possible.
 - That a round of the search takes little more than linear time.
-- That the original is recognized under another name, and that a crash leaves the old output or the
-  new one.
+- That the original is recognized under another name or behind standard input, and that a crash
+  leaves the old output or the new one.
+- That no other file is taken for an empty or tidy one, and that those really are replaced.
 - For `library`: finding the lamps, the rules for tilt files' names and for links, choosing each
   status, and the text of the CSV and the totals. Also that a kill, a power cut, a failing disk or a
   second run leaves each lamp whole, with its tilt file.
