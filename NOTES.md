@@ -1,68 +1,63 @@
 # Notes
 
-## Open questions
-1. A tilt file has no tidy form. Should one in DEST be protected too? It isn't: if a lamp that names
-   it may be saved, it's replaced, even if a lamp that had to stay shares it.
-
 ## Rules that must always hold
 1. A file is only accepted, or written, if its number of brightness values equals its two angle
-   counts multiplied together.
-2. At every angle of my original, including those that its symmetry implies, the written file is
-   within the error that I chose, measured from my values rounded to 9 places.
-3. The written file claims a symmetry only if my original's values match their mirror images,
+   counts multiplied together, and its multiplier is at most 1,000,000.
+2. No circle is closed across a gap of more than 120 degrees.
+3. At every angle that my original lists or implies, the written file is within the error that I
+   chose, and within the worst change that `library` reports. Both are measured from my values
+   rounded to 9 places. So unless I set a floor, a direction that was dark stays dark.
+4. The written file claims a symmetry only if my original's values match their mirror images,
    within that error.
-4. Unless I set a floor, a direction that was dark stays dark.
-5. My keywords, tilt data and lamp figures come through unchanged.
-6. My original is never overwritten, and a run that fails never leaves half a file.
-7. If any value is above 0, the direction that's reported has the lamp's largest value, and neither
-   width at the peak is "dark".
-8. No file is accepted or written with a multiplier above 1,000,000.
-9. `library` changes nothing in SOURCE, and writes no file outside DEST.
-10. Every lamp that `library` writes is whole, is just what `tidy` would write, and has its tilt file
-    beside it, even if the run is cut short.
-11. No brightness at an original angle moves by more than its row says, measured as in rule 2.
-12. With `--keep-light`, the written file's total light is within 0.1% of my original's, as `check`
-    works them out before it rounds them. Without it, no value is scaled.
-13. `--out` and `library` never put a lamp in place of a file that they found to be neither empty
-    nor in the tidy form.
-14. Every lamp that the program writes is in the tidy form, so I can rerun with other settings.
-15. No circle is closed across a gap of more than 120 degrees.
+5. With `--keep-light`, the written file's total light is within 0.1% of my original's, as `check`
+   works them out before it rounds them. Without it, no value is scaled.
+6. My keywords, tilt data and lamp figures come through unchanged.
+7. My original is never overwritten, and `--out` and `library` never put a lamp in place of a file
+   that they found to be neither empty nor in the tidy form.
+8. Every lamp that's written is in the tidy form, so I can rerun with other settings, and a run that
+   fails never leaves half a file.
+9. Every lamp that `library` writes is just what `tidy` would write, and has its tilt file beside
+   it, even if the run is cut short.
+10. `library` changes nothing in SOURCE, and writes no file outside DEST.
+11. If any value is above 0, the direction that's reported has the lamp's largest value, and neither
+    width at the peak is "dark".
 
 ## Other rules
-- The error is a share of each value, and the floor is separate.
-- The written file is folded, unless `--unfold` is given.
-- Wrong counts are explained and refused, and never repaired.
-- A file with nothing to trim may grow. It's always written in the tidy form, and never copied.
+
+### Reading
 - Angles are read to 6 decimal places, and values and the multiplier to 9. Values go up to about
   9.2 billion. A number with further digits is rounded, and then keeps about 16 significant ones at
   most.
 - The multiplier's limit applies before it's rounded, so 1000000.0000000001 is refused. Any word
   beyond about 1e308, even the multiplier, is refused as not being a number.
 - Vertical angles may span any range within 0 to 180, but there must be two or more. The lamp is
-  dark outside that range, and both of its ends are always kept.
+  dark outside that range.
 - A circle that leaves out 360 has its plane at 0 repeated there, which is counted in the report.
   A file that lists 360 itself may have gaps of any width.
-- Types A and B, repeated or falling angles, negative values and text after the values are refused.
+- Repeated or falling angles, negative values and text after the values are refused. Wrong counts
+  are never repaired.
+
+### Measuring
+- Reported candelas and lumens include the multiplier, but no ballast or tilt factor.
+- A value that's exactly at a width's edge is inside the lobe. Of equally bright lobes, the first is
+  measured, going up the plane at 0, 90 or the peak, and down the opposite one.
+- A file's planes at 0 and 360 may differ. The peak can then be at 360, and the plane opposite 180
+  is the one at 0.
+
+### Tidying
 - Of the symmetries that the values support, the one that leaves the fewest values is written. The
   range from 90 to 270 is only used if the original has it, since the 2002 edition dropped it.
 - Without `--keep-light`, written values are the original's own, never averages. The exception is a
   plane at the end of a symmetry's range that wasn't measured, which is interpolated and rounded. If
   that rounding would exceed the error, the symmetry isn't used.
-- Reported candelas and lumens include the multiplier, but no ballast or tilt factor. Only
-  `library` opens a tilt file, and it doesn't check what's in it.
-- A value that's exactly at a width's edge is inside the lobe. Of equally bright lobes, the first is
-  measured, going up the plane at 0, 90 or the peak, and down the opposite one.
-- A file's planes at 0 and 360 may differ. The peak can then be at 360, and the plane opposite 180
-  is the one at 0.
-- If the input is piped, a copy of it counts as the original, and isn't overwritten either. The same
-  goes for a file on standard input that has been partly read, or is open for writing too.
-- An `--out` that's the input, or such a copy, is refused without the advice to remove it.
+- Numbers wrap at 120 columns. A byte order mark and blanks at the ends of lines are dropped.
+- If the input is piped, a copy of it counts as the original, unless tidying changes nothing. The
+  same goes for a file on standard input that has been partly read, or is open for writing too. An
+  `--out` that's the input, or such a copy, is refused without the advice to remove it.
 - An `--out` that's a name for standard output or error, such as /dev/stdout, replaces nothing, so
   it needn't lead to a tidy file.
-- Output lines end with CR LF, and numbers wrap at 120 columns. A byte order mark and blanks at the
-  ends of lines are dropped.
 
-## Other rules of `--keep-light`
+### `--keep-light`
 - A lamp is trimmed again for as long as scaling it would exceed the chosen error, still miss the
   light, or need a value above about 9.2 billion. That includes a lamp that trimming left dark. Each
   try halves the floor, or the error once the floor is 0. If even 0 won't do, it isn't trimmed.
@@ -72,19 +67,19 @@
   at 0 repeats the last one before 360, and its plane at 360 repeats the first one after 0. Rounding
   an interpolated plane could lose the light of a lamp whose values are below about 0.000001.
 
-## Other rules of `library`
+### `library`
 - A link gets a row if it's named like a lamp, or leads to a folder. A pipe or a device that's named
   like a lamp is `unreadable`, and a real folder with such a name is entered.
 - SOURCE and DEST may themselves be links. If it can't be told whether they overlap, as for
-  `missing/../out` or `missing/.`, the exit code is 2. If DEST is a file or can't be made, its lamps
-  are `unwritable`. DEST is only made once there's a lamp to write.
-- A DEST at or below a dangling link overlaps if the link points into SOURCE, and otherwise can't be
-  made.
+  `missing/../out` or `missing/.`, the exit code is 2.
+- DEST is only made once there's a lamp to write. If it's a file or can't be made, its lamps are
+  `unwritable`. A DEST at or below a dangling link overlaps if the link points into SOURCE, and
+  otherwise can't be made.
 - A lamp with several faults gets the first of `unreadable`, `invalid`, `no-tilt` and `unwritable`.
-- A tilt file can't be a link, and its name can't end in `.ies` in any letter case. Nor can it be
-  named like the draft that a killed run leaves, such as `.a.af63dc4c8601ec8c.saving~`.
-- A tilt file whose name begins with a dot is copied if a lamp names it.
-- The tilt file is saved before its lamp, and stays if saving the lamp then fails.
+- A tilt file's name may begin with a dot, but can't end in `.ies` in any letter case, or be like
+  that of a killed run's draft, such as `.a.af63dc4c8601ec8c.saving~`. The file can't be a link.
+- A tilt file in DEST is replaced if any lamp that names it may be saved, even if a lamp that has to
+  stay shares it. It's saved before its lamp, and stays if saving the lamp then fails.
 - A dry run says `unwritable` if a link, a file or a folder is in the way. It doesn't foresee a
   refused write, a full disk, or a DEST at or below a dangling link.
 - A dark lamp's beam is `dark`. A name is printed as its own bytes, and CR counts as a line break.
