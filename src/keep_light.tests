@@ -1,10 +1,6 @@
 // Runs both commands with `--keep-light`.
 import server/scenarios { read_file, run_command, write_file }
-import ./main
-
-fn lamp(counts: Str, lines: [Str]) -> Text {
-  "IESNA:LM-63-2002\nTILT=NONE\n1 -1 1 {counts} 1 2 0 0 0\n1 1 12\n{lines.join("\n")}\n"
-}
+import ./tool { lamp, with_crlf, with_tool }
 
 const spot = lamp("9 1", ["0 5 10 15 20 30 40 60 90", "0", "3000 2550 2000 1530 1000 300 40 4 0"])
 const kept_spot = lamp("6 1", ["0 20 30 40 60 90", "0", "3019 1006 301.9 40.25 4.025 0"])
@@ -21,9 +17,6 @@ const troffer = lamp("4 5", [
 ])
 
 const kept_troffer = lamp("4 2", ["0 30 60 90", "0 90", "1007 856.2 402.9 0", "1007 705.1 201.5 0"])
-
-fn with_tool(scene: fn()) { scenarios.run(main.main, autostart: false, scene) }
-fn with_crlf(text: Str) -> Text { text.replace("\n", "\r\n") }
 
 fn output_of(command: Str, input: Str = "") -> Text {
   outcome = run_command(command, input: input)

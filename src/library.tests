@@ -1,20 +1,14 @@
 import tasks
 import server/scenarios { CommandResult, main_host, read_file, run_command, write_file }
-import ./main
+import ./tool { lamp, tilt_table, with_crlf, with_tool }
 
-fn lamp(counts: Str, body: Str, tilt: Str = "NONE", multiplier: Int = 1) -> Text {
-  "IESNA:LM-63-2002\n[TEST] 1\nTILT={tilt}\n1 -1 {multiplier} {counts} 1 2 0 0 0\n1 1 20\n{body}"
-}
+const keywords = "[TEST] 1\n"
 
 fn round_lamp(tilt: Str = "NONE", values: Str = "500 400 0") -> Text {
-  lamp("3 1", "0 45 90\n0\n{values}\n", tilt)
+  lamp("3 1", ["0 45 90", "0", values], tilt, keywords: keywords)
 }
 
-const tilt_table = "1\n3\n0 45 90\n1.0 .95 0.90\n"
-
-const older_copy = round_lamp(values: "9 5 0").replace("\n", "\r\n")
-
-fn with_tool(scene: fn()) { scenarios.run(main.main, autostart: false, scene) }
+const older_copy = with_crlf(round_lamp(values: "9 5 0"))
 
 fn csv(rows: [Text]) -> Text {
   "file,status,bytes before,bytes after,lumens before,lumens after,beam before,beam after,"
@@ -41,12 +35,21 @@ fn expect_rows(command: Str, exit_code: Int, rows: [Text]) -> Text {
 
 test "a library is tidied, tried with other options, and then found current" with scenarios {
   with_tool(() => {
-    circle = "0 90 180 270 360\n"
-    spot = "0 5 10 20 40 60 90\n{circle}" + "3000 2010 1000 30 4 1 0\n".repeat(5)
-    wall = "200 800 300 0\n200 400 100 0\n200 50 10 0\n200 402 100 0\n200 800 300 0\n"
-    write_file("lib/acme/down/Spot.IES", lamp("7 5", spot))
-    write_file("lib/acme/wall.ies", lamp("4 5", "0 30 60 90\n{circle}{wall}", multiplier: 2))
-    write_file("lib/acme-flood.ies", lamp("4 1", "0 30 60 90\n0\n1000 705 400 0\n"))
+    circle = "0 90 180 270 360"
+    spot = ["0 5 10 20 40 60 90", circle] + List.filled(5, "3000 2010 1000 30 4 1 0")
+    wall = [
+      "0 30 60 90",
+      circle,
+      "200 800 300 0",
+      "200 400 100 0",
+      "200 50 10 0",
+      "200 402 100 0",
+      "200 800 300 0",
+    ]
+    flood = ["0 30 60 90", "0", "1000 705 400 0"]
+    write_file("lib/acme/down/Spot.IES", lamp("7 5", spot, keywords: keywords))
+    write_file("lib/acme/wall.ies", lamp("4 5", wall, multiplier: "2", keywords: keywords))
+    write_file("lib/acme-flood.ies", lamp("4 1", flood, keywords: keywords))
     write_file("lib/acme/._wall.ies", "not a lamp\n")
     write_file("lib/.trash/old.ies", "not a lamp\n")
     write_file("lib/acme/catalog.txt", "Spot, wall and flood\n")
@@ -83,7 +86,7 @@ test "a library is tidied, tried with other options, and then found current" wit
 
 test "tilt files travel with their lamps, and a failure doesn't stop the rest" with scenarios {
   with_tool(() => {
-    write_file("lib/bad.ies", lamp("4 1", "0 45 90\n0\n500 400 0\n"))
+    write_file("lib/bad.ies", lamp("4 1", ["0 45 90", "0", "500 400 0"], keywords: keywords))
     write_file("lib/hid/bay.ies", round_lamp("mh.tlt"))
     write_file(`lib/hid/bay 16", wide.ies`, round_lamp("mh.tlt", "300 280 0"))
     write_file("lib/hid/lost.ies", round_lamp("gone.tlt"))

@@ -4,6 +4,7 @@ import server/scenarios {
 }
 import ./reduce { reduce }
 import ./tolerance { Tolerance }
+import ./tool { lamp, with_crlf, with_tool }
 
 // A full circle whose quadrants are alike, to within half a percent.
 const oval = """
@@ -42,17 +43,10 @@ const short_complaint = """
 
   """
 
-fn with_tool(scene: fn()) {
-  scenarios.run(
-    main,
-    autostart: false,
-    files: [("oval.ies", oval), ("short.ies", oval.trim_suffix(" 0"))],
-    scene,
-  )
-}
+const ovals: List<(Str, [u8])> = [("oval.ies", oval), ("short.ies", oval.trim_suffix(" 0"))]
 
 test "check reports on a file, or on standard input" with scenarios {
-  with_tool(() => {
+  with_tool(files: ovals, () => {
     expect run_command("check oval.ies") == CommandResult { stdout: oval_report }
     expect run_command("check -", input: oval).stdout
       == oval_report.replace("oval.ies", "standard input")
@@ -60,7 +54,7 @@ test "check reports on a file, or on standard input" with scenarios {
 }
 
 test "check explains a bad file, and carries on" with scenarios {
-  with_tool(() => {
+  with_tool(files: ovals, () => {
     expect run_command("check short.ies oval.ies")
       == CommandResult { exit_code: 1, stdout: oval_report, stderr: short_complaint }
     expect run_command("check x")
@@ -109,7 +103,7 @@ test "check says where an aimed beam points, and how wide it is" with scenarios 
   })
 }
 
-const tidy_oval = """
+const tidy_oval = with_crlf("""
   IESNA:LM-63-2002
   [MANUFAC] Example
   TILT=NONE
@@ -120,10 +114,10 @@ const tidy_oval = """
   200 0 0
   200 200 0
 
-  """.replace("\n", "\r\n")
+  """)
 
 test "tidy folds and trims, and says what changed" with scenarios {
-  with_tool(() => {
+  with_tool(files: ovals, () => {
     run = run_command("tidy oval.ies -o small.ies")
     expect run.exit_code == 0 and run.stdout == ""
     expect read_file("small.ies") == tidy_oval
@@ -134,7 +128,7 @@ test "tidy folds and trims, and says what changed" with scenarios {
 }
 
 test "the options choose the angles" with scenarios {
-  with_tool(() => {
+  with_tool(files: ovals, () => {
     expect angles_from("--error 0.4") == "0 20 40 90 / 0 90 180"
     expect angles_from("--error 0 --floor 0.24") == "0 20 40 90 / 0 90 180"
     expect angles_from("--error 0 --floor 0.25") == "0 40 90 / 0 90"
@@ -148,7 +142,7 @@ fn angles_from(options: Str) -> Text {
 }
 
 test "a refused run changes no file" with scenarios {
-  with_tool(() => {
+  with_tool(files: ovals, () => {
     expect run_command("tidy oval.ies -o ./oval.ies")
       == CommandResult { exit_code: 2, stderr: "iesnorm: --out would overwrite the original\n" }
     expect run_command("tidy short.ies -o oval.ies")
@@ -158,14 +152,10 @@ test "a refused run changes no file" with scenarios {
   })
 }
 
-fn downlight(multiplier: Str, values: Str) -> Text {
-  "IESNA:LM-63-2002\nTILT=NONE\n1 -1 {multiplier} 3 1 1 2 0 0 0\n1 1 10\n0 45 90\n0\n{values}\n"
-}
-
 test "both commands refuse a multiplier above a million" with scenarios {
   with_tool(() => {
     for multiplier in ["9e9", "1000000.5"] {
-      write_file("tiny.ies", downlight(multiplier, "4e-10 2e-10 0"))
+      write_file("tiny.ies", lamp("3 1", ["0 45 90", "0", "4e-10 2e-10 0"], multiplier: multiplier))
       stderr = "iesnorm: tiny.ies: line 3: expected a multiplier from 0.000000001 to 1,000,000, "
         + "but found \"{multiplier}\"\n"
       for command in ["tidy tiny.ies", "tidy tiny.ies -o out.ies", "check tiny.ies"] {
@@ -179,22 +169,24 @@ test "both commands refuse a multiplier above a million" with scenarios {
 
 test "a multiplier of exactly a million is accepted, and values are still rounded" with scenarios {
   with_tool(() => {
-    run = run_command("tidy -", input: downlight("1e6", "0.001 0.0007 6.1e-17"))
+    input = lamp("3 1", ["0 45 90", "0", "0.001 0.0007 6.1e-17"], multiplier: "1e6")
+    run = run_command("tidy -", input: input)
     expect run.exit_code == 0
-    expect run.stdout == downlight("1e6", "0.001 0.0007 0").replace("\n", "\r\n")
+    expect run.stdout == with_crlf(input.replace("6.1e-17", "0"))
     expect run.stderr.contains("  peak direction       0 horizontal, 0 vertical\n")
   })
-}
-
-fn three_planes(horizontal: Str, peak: Int = 1000) -> Text {
-  "IESNA:LM-63-2002\nTILT=NONE\n1 -1 1 3 3 1 2 0 0 0\n1 1 12\n0 45 90\n{horizontal}\n"
-    + "100 100 0\n100 {peak} 0\n100 100 0\n"
 }
 
 test "every command refuses angles that end near 180, or short of 240" with scenarios {
   with_tool(() => {
     last = each("179.99998", "180.00002", "239.999999")
-    write_file("lib/a.ies", three_planes("0 90 {last}"))
+    write_file("lib/a.ies", lamp("3 3", [
+      "0 45 90",
+      "0 90 {last}",
+      "100 100 0",
+      "100 1000 0",
+      "100 100 0",
+    ]))
     for command in ["check lib/a.ies", "tidy lib/a.ies", "library lib out"] {
       run = run_command(command)
       expect run.exit_code == 1 and run.stderr.contains("angles run from 0 to {last}\n")
@@ -204,8 +196,10 @@ test "every command refuses angles that end near 180, or short of 240" with scen
 
 test "a half circle is accepted, and so is a circle in thirds" with scenarios {
   with_tool(() => {
-    expect run_command("check -", input: three_planes("0 90 180")).stdout.contains(" 1885.2 lm\n")
-    expect run_command("check -", input: three_planes("0 120 240", peak: 824)).stdout == """
+    half = lamp("3 3", ["0 45 90", "0 90 180", "100 100 0", "100 1000 0", "100 100 0"])
+    thirds = lamp("3 3", ["0 45 90", "0 120 240", "100 100 0", "100 824 0", "100 100 0"])
+    expect run_command("check -", input: half).stdout.contains(" 1885.2 lm\n")
+    expect run_command("check -", input: thirds).stdout == """
       standard input
         symmetry             none
         vertical angles      3
@@ -226,7 +220,7 @@ test "a half circle is accepted, and so is a circle in thirds" with scenarios {
 }
 
 test "an original that's piped in isn't overwritten" with scenarios {
-  with_tool(() => {
+  with_tool(files: ovals, () => {
     expect run_command("tidy - -o oval.ies", input: oval)
       == CommandResult { exit_code: 2, stderr: "iesnorm: --out would overwrite the original\n" }
     expect read_file("oval.ies") == oval
@@ -244,14 +238,17 @@ test "a piped run replaces another tidy lamp, and can be repeated" with scenario
 }
 
 test "whatever fails, the output is the old file or the new one" with scenarios {
-  with_tool(() => {
+  with_tool(files: ovals, () => {
     write_file("out.ies", tidy_oval.replace("Example", "Another"))
     check_all_or_nothing("tidy oval.ies -o out.ies")
   })
 }
 
 test "two runs with one output act as if they took turns" with scenarios {
-  with_tool(() => check_concurrent("tidy oval.ies -o out.ies", "tidy oval.ies --unfold -o out.ies"))
+  with_tool(
+    files: ovals,
+    () => check_concurrent("tidy oval.ies -o out.ies", "tidy oval.ies --unfold -o out.ies"),
+  )
 }
 
 // The file is either refused or tidied, and nothing panics.

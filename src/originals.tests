@@ -1,19 +1,11 @@
 // Points both commands at files that may be originals.
 import server/scenarios { CommandResult, main_host, read_file, run_command, write_file }
-import ./main
-
-fn lamp(counts: Str, lines: [Str], tilt: Str = "NONE") -> Text {
-  "IESNA:LM-63-2002\nTILT={tilt}\n1 -1 1 {counts} 1 2 0 0 0\n1 1 12\n{lines.join("\n")}\n"
-}
-
-fn with_crlf(text: Str) -> Text { text.replace("\n", "\r\n") }
+import ./tool { lamp, tilt_table, with_crlf, with_tool }
 
 const flood = lamp("4 1", ["0 30 60 90", "0", "1000 705 400 0"])
 const small_flood = with_crlf(lamp("3 1", ["0 60 90", "0", "1000 400 0"]))
 const bay = lamp("3 1", ["0 45 90", "0", "500 400 0"], "mh.tlt")
-const tilt_table = "1\n3\n0 45 90\n1.0 .95 0.90\n"
 
-fn with_tool(scene: fn()) { scenarios.run(main.main, autostart: false, scene) }
 fn all_files() -> Map<Text, List<u8>> { main_host().edit_disk(disk => disk.files) }
 
 test "swapping a library's folders changes no file" with scenarios {
