@@ -1,10 +1,10 @@
 import ./renderer { expect_within, model_lumens }
-import ./samples { coarse_grid, random_grid }
+import ./samples { coarse_grid, fixture_of, random_grid }
 import ./tolerance { Percent }
 
 // Also has a plain renderer check the error and the symmetry.
 fn kept(grid: Grid, error: Percent, floor: Percent = 0, layout: Layout = :folded) -> Grid {
-  original = Fixture { ..ies.read("TILT=NONE\n1 -1 2 2 1 1 2 0 0 0 1 1 9 0 90 0 5 0"), grid }
+  original = fixture_of(grid, multiplier: 2)
   tolerance = Tolerance { error, floor, peak: grid.peak() }
   written = reduce_keeping_light(original, layout, tolerance)
   expect_within(grid, written, tolerance)

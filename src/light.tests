@@ -1,10 +1,8 @@
 import math { pi }
 import ./renderer { model_brightness, model_line }
-import ./samples { coarse_grid, random_grid }
+import ./samples { coarse_grid, fixture_of, random_grid }
 
-fn lumens_of(grid: Grid) -> F64 {
-  lumens(Fixture { ..ies.read("TILT=NONE\n1 -1 1 2 1 1 2 0 0 0 1 1 9 0 90 0 5 0"), grid })
-}
+fn lumens_of(grid: Grid) -> F64 { lumens(fixture_of(grid)) }
 
 fn is_close(a: F64, b: F64) -> Bool { (a - b).abs() <= 1e-9 * b.abs() }
 

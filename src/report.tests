@@ -1,9 +1,5 @@
-import ./samples { coarse_grid, random_grid }
+import ./samples { coarse_grid, fixture_of, random_grid }
 import ./grid { Grid }
-
-fn fixture_of(grid: Grid) -> Fixture {
-  Fixture { ..ies.read("TILT=NONE\n1 -1 1 2 1 1 2 0 0 0 1 1 9 0 90 0 5 0"), grid }
-}
 
 fn value_in(report: Str, label: Str) -> Text? {
   report.lines().filter_map(line => line.strip_prefix("  {label}  ")).first()?.trim()

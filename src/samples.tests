@@ -1,8 +1,14 @@
-// Generated grids for the tests of several modules.
+// Grids and fixtures for the tests of several modules.
 import random
 import ./grid { Grid }
+import ./ies { Fixture }
 import ./symmetry { Symmetry }
 import ./units { Amount, Angle, Brightness, Degrees }
+
+// Gives the grid a plain header.
+pub fn fixture_of(grid: Grid, multiplier: Int = 1) -> Fixture {
+  Fixture { ..ies.read("TILT=NONE\n1 -1 {multiplier} 2 1 1 2 0 0 0 1 1 9 0 90 0 5 0"), grid }
+}
 
 // The grid has uneven angles. Its values may follow a symmetry that it doesn't declare, may be
 // noisy, and may be dark above some angle.
