@@ -2,8 +2,6 @@ import server/scenarios {
   CommandResult, check_all_or_nothing, check_concurrent, main_host, read_file, run_command,
   write_file,
 }
-import ./reduce { reduce }
-import ./tolerance { Tolerance }
 import ./tool { lamp, with_crlf, with_tool }
 
 // A full circle whose quadrants are alike, to within half a percent.
@@ -251,24 +249,23 @@ test "two runs with one output act as if they took turns" with scenarios {
   )
 }
 
-// The file is either refused or tidied, and nothing panics.
 test "damage to any byte is handled" {
   set_time_limit(120s)
   for at in 0..oval.size {
     for byte in "09 .-e\n,".bytes {
       var contents = copy oval.bytes
       contents[at] = byte
-      process(contents)
+      expect_refused_or_tidied(contents)
     }
 
-    process(oval.bytes[..at])
+    expect_refused_or_tidied(oval.bytes[..at])
   }
 }
 
-fn process(contents: [u8]) {
+fn expect_refused_or_tidied(contents: [u8]) {
   original = ies.read(contents) catch _ { return }
-  tolerance = Tolerance { error: 1, floor: 0, peak: original.grid.peak() }
-  reduced = ies.Fixture { ..original, grid: reduce(original.grid, :folded, tolerance) }
-  expect ies.read(ies.write(reduced)) == reduced
-  expect not report.compare(original, reduced, 0, 0).contains("NaN")
+  settings = Settings { error: 1, floor: 0, unfold: false, keep_light: false }
+  tidied = tidying.rewrite(original, settings)
+  expect ies.read(tidied.contents) == tidied.fixture
+  expect not report.compare(original, tidied.fixture, 0, 0).contains("NaN")
 }
