@@ -101,6 +101,40 @@ test "check says where an aimed beam points, and how wide it is" with scenarios 
   })
 }
 
+test "check reads an uplight whose lines end with CR alone" with scenarios {
+  with_tool(() => {
+    uplight = lamp("4 1", ["90 120 150 180", "0", "0 200 700 1000"]).replace("\n", "\r")
+    stdout = """
+      standard input
+        symmetry             the same all around
+        vertical angles      4
+        horizontal angles    1
+        brightness values    4
+        peak                 1000.0 cd
+        peak direction       0 horizontal, 180 vertical
+        total light          1965.5 lm
+        beam width 0-180     84.0 deg
+        beam width 90-270    84.0 deg
+        beam width at peak   84.0 deg
+        field width 0-180    150.0 deg
+        field width 90-270   150.0 deg
+        field width at peak  150.0 deg
+
+      """
+    expect run_command("check -", input: uplight) == CommandResult { stdout }
+  })
+}
+
+test "check exits with the highest code of any of its files" with scenarios {
+  with_tool(() => {
+    write_file("swapped.ies", lamp("2 3", ["0 45 90", "0 90", "900 500 0", "900 600 0"]))
+    write_file("typeb.ies", lamp("3 1", ["0 45 90", "0", "900 500 0"]).replace("3 1 1", "3 1 2"))
+    run = run_command("check swapped.ies gone.ies typeb.ies")
+    expect run.exit_code == 2 and run.stdout == ""
+    for clue in ["exactly fits", "no such file", "type B"] { expect run.stderr.contains(clue) }
+  })
+}
+
 const tidy_oval = with_crlf("""
   IESNA:LM-63-2002
   [MANUFAC] Example
@@ -122,6 +156,43 @@ test "tidy folds and trims, and says what changed" with scenarios {
     expect run.stderr.contains("  brightness values    20 -> 6\n  peak                 400.0 cd\n")
     expect run.stderr.ends_with("  bytes                {oval.size} -> {tidy_oval.size}\n")
     expect run_command("tidy -", input: oval).stdout == tidy_oval
+  })
+}
+
+test "tidy respells a messy file, and closes its circle" with scenarios {
+  with_tool(() => {
+    messy = "\u{feff}IESNA:LM-63-2002  \nTILT=NONE\n1,-1,1,3.0,3,1,2,0,0,0,1,1,12\n"
+      + "0.00 4.5e1 90 0 120\n240 9e2 700.50 0 900\n300 0 900 100 6.1e-17\n\u{1a}"
+    write_file("messy.ies", messy)
+    lines = ["0 45 90", "0 120 240 360", "900 700.5 0", "900 300 0", "900 100 0", "900 700.5 0"]
+    run = run_command("tidy messy.ies -e 0")
+    expect run.exit_code == 0 and run.stdout == with_crlf(lamp("3 4", lines))
+  })
+}
+
+test "tidy trims a lamp from 90 to 270, and keeps that range" with scenarios {
+  with_tool(() => {
+    planes = ["600 700 800 0", "600 600 600 0", "600 500 400 0", "600 350 100 0"]
+    write_file("street.ies", lamp("4 4", ["0 30 60 90", "90 135 180 270"] + planes))
+    trimmed = lamp("3 3", ["0 60 90", "90 180 270", "600 800 0", "600 400 0", "600 100 0"])
+    run = run_command("tidy street.ies")
+    expect run.exit_code == 0 and run.stdout == with_crlf(trimmed)
+    expect run.stderr.contains("mirrored in the 90-270 plane")
+  })
+}
+
+test "tidy wraps each long plane of an unfolded lamp" with scenarios {
+  with_tool(() => {
+    angles = "0 5 10 15 20 25 30 35 40 45 50 55 60 65 70 75 80 85 90"
+    front = "20000.25 19950.25 19800.25 19550.25 19200.25 18750.25 18200.25 17550.25 16800.25 "
+      + "15950.25 15000.25 13950.25 12800.25\n11550.25 10200.25 8750.25 7200.25 5550.25 3800.25"
+    back = "20000.25 19970.25 19880.25 19730.25 19520.25 19250.25 18920.25 18530.25 18080.25 "
+      + "17570.25 17000.25 16370.25 15680.25\n14930.25 14120.25 13250.25 12320.25 11330.25 10280.25"
+    unwrapped = lamp("19 2", [angles, "0 180", front.replace("\n", " "), back.replace("\n", " ")])
+    write_file("wide.ies", unwrapped)
+    run = run_command("tidy wide.ies --error 0 --unfold")
+    expect run.exit_code == 0
+    expect run.stdout == with_crlf(lamp("19 3", [angles, "0 180 360", front, back, front]))
   })
 }
 

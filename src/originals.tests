@@ -62,6 +62,46 @@ test "a library replaces just the files that are empty or tidy, and carries on" 
   })
 }
 
+test "a tilt file is replaced if any lamp that names it may be saved" with scenarios {
+  with_tool(() => {
+    high = lamp("3 1", ["0 45 90", "0", "500 410 0"], "mh.tlt")
+    low = lamp("3 1", ["0 45 90", "0", "300 280 0"], "mh.tlt")
+    retired = lamp("4 1", ["90 120 150 180", "0", "0 200 700 1000"])
+    write_file("lib/bay.ies", high)
+    write_file("lib/low.ies", low)
+    write_file("lib/mine.ies", high)
+    write_file("lib/mh.tlt", tilt_table)
+    write_file("out/bay.ies", with_crlf(high))
+    write_file("out/low.ies", with_crlf(low))
+    write_file("out/mine.ies", high)
+    write_file("out/retired.ies", with_crlf(retired))
+    write_file("out/mh.tlt", "1\n2\n0 90\n1.0 0.80\n")
+
+    var expected = all_files()
+    expected["out/mh.tlt"] = tilt_table.bytes
+    for (option, status) in [("", "written"), ("--dry-run", "current")] {
+      outcome = run_command("library lib out {option}")
+      expect outcome.exit_code == 3 and outcome.stderr.contains("may be an original")
+      expect outcome.stdout.lines()[1..] == [
+        "bay.ies,{status},77,84,1671.8,1671.8,125.1,125.1,0.00",
+        "low.ies,{status},77,84,1115.7,1115.7,131.8,131.8,0.00",
+        "mine.ies,unwritable,,,,,,,",
+      ]
+      expect all_files() == expected
+    }
+  })
+}
+
+test "--out can't be the input, even if that's tidy" with scenarios {
+  with_tool(() => {
+    write_file("neat.ies", with_crlf(lamp("3 1", ["0 45 90", "0", "900 460 0"])))
+    files = all_files()
+    expect run_command("tidy neat.ies -e 5 -o ./neat.ies")
+      == CommandResult { exit_code: 2, stderr: "iesnorm: --out would overwrite the original\n" }
+    expect all_files() == files
+  })
+}
+
 fn refusal(path: Str) -> CommandResult {
   stderr = "iesnorm: {path} isn't in the tidy form, so it may be an original. "
     + "You must remove it to have it replaced.\n"
