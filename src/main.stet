@@ -9,7 +9,6 @@ import ./links
 import ./originals { MayBeOriginal, is_replaceable }
 import ./report
 import ./tidying { Settings, keeps_rules }
-import ./tolerance { Percent }
 import ./words { Invalid }
 
 // Checks and shrinks type C IES photometric files. A FILE of - is standard input.
@@ -19,30 +18,19 @@ type Command =
   | library(source: cli.File, dest: cli.File, Library)  // tidy a whole folder, and report in CSV
 
 data Tidy {
-  out: cli.File?,      // where to write, in place of standard output
-  error: Percent = 1,  // how far each value may move, as a percentage of itself
-  floor: Percent = 0,  // also allow any change up to this percentage of the peak
-  unfold: Bool,        // write the full circle, and claim no symmetry
-  keep_light: Bool,    // scale the values, to keep the total light within 0.1%
+  out: cli.File?,  // where to write, in place of standard output
+  settings: Settings,
 }
 
 data Library {
-  error: Percent = 1,  // how far each value may move, as a percentage of itself
-  floor: Percent = 0,  // also allow any change up to this percentage of the peak
-  unfold: Bool,        // write the full circle, and claim no symmetry
-  keep_light: Bool,    // scale the values, to keep the total light within 0.1%
-  dry_run: Bool,       // report, but change nothing
+  settings: Settings,
+  dry_run: Bool,  // report, but change nothing
 }
 
 type Files = List<cli.FileOrDash> where it.size > 0
 
 Command is cli.Cli
-
-Tidy is cli.Cli {
-  out as "-o --out", error as "-e --error PERCENT", floor as "--floor PERCENT"
-}
-
-Library is cli.Cli { error as "-e --error PERCENT", floor as "--floor PERCENT" }
+Tidy is cli.Cli { out as "-o --out" }
 
 const invalid_file: u8 = 1
 const cannot_start: u8 = 2
@@ -75,14 +63,7 @@ fn main() -> u8 {
 }
 
 fn tidy_library(source: Path, dest: Path, options: Library) -> u8 {
-  settings = Settings {
-    error: options.error,
-    floor: options.floor,
-    unfold: options.unfold,
-    keep_light: options.keep_light,
-  }
-
-  library.run(source, dest, settings, options.dry_run) catch stop {
+  library.run(source, dest, options.settings, options.dry_run) catch stop {
     message: Text = match stop {
       :unreadable_source(e) => e.unquoted()
       :overlap => "SOURCE and DEST overlap: they're the same folder, or one is inside the other"
@@ -138,20 +119,13 @@ spec fn has_room(out: Path) -> Bool {
 }
 
 fn tidy(file: cli.FileOrDash, options: Tidy) {
-  spec chosen = Settings {
-    error: options.error,
-    floor: options.floor,
-    unfold: options.unfold,
-    keep_light: options.keep_light,
-  }
-
   // The rules hold between the bytes that were read and the bytes that are saved.
   claim before save(_, contents) {
     last read returned source
       and ies.read(source.contents) returns given
       and ies.read(contents) returns saved
-      and keeps_rules(given, saved, chosen)
-      and contents == tidying.rewrite(given, chosen).contents
+      and keeps_rules(given, saved, options.settings)
+      and contents == tidying.rewrite(given, options.settings).contents
   }
 
   // Wherever it writes, it has just looked there, and found that the original won't be harmed.
@@ -172,14 +146,7 @@ fn tidy(file: cli.FileOrDash, options: Tidy) {
 
   input = read(file)
   original = parse(file, input.contents)
-  settings = Settings {
-    error: options.error,
-    floor: options.floor,
-    unfold: options.unfold,
-    keep_light: options.keep_light,
-  }
-
-  tidied = tidying.rewrite(original, settings)
+  tidied = tidying.rewrite(original, options.settings)
 
   out = options.out?.path()
   refuse_overwrite(input, out, tidied.contents)

@@ -1,4 +1,5 @@
 // Turns a lamp into the bytes of its tidy file.
+import cli
 import ./change
 import ./conserve { keeps_light, reduce_keeping_light }
 import ./ies { Fixture }
@@ -6,7 +7,16 @@ import ./reduce { Layout, reduce }
 import ./rules
 import ./tolerance { Percent, Tolerance }
 
-pub data Settings { error: Percent, floor: Percent, unfold: Bool, keep_light: Bool }
+// The options that `tidy` and `library` share. The comments beside them are their help.
+pub data Settings {
+  error: Percent = 1,  // how far each value may move, as a percentage of itself
+  floor: Percent = 0,  // also allow any change up to this percentage of the peak
+  unfold: Bool,        // write the full circle, and claim no symmetry
+  keep_light: Bool,    // scale the values, to keep the total light within 0.1%
+}
+
+pub Settings is cli.Cli { error as "-e --error PERCENT", floor as "--floor PERCENT" }
+
 pub data Tidied { fixture: Fixture, contents: List<u8> }
 
 pub spec fn keeps_rules(original: Fixture, written: Fixture, settings: Settings) -> Bool {
