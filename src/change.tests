@@ -36,7 +36,7 @@ test "the largest values and the widest spans don't overflow" {
 test "the change is the one that a plain renderer sees" (seed: Int, error: Percent, unfold: Bool) {
   original = if seed % 2 == 0 { random_grid(seed) } else { coarse_grid(seed) }
   tolerance = Tolerance { error, floor: 0.5, peak: original.peak() }
-  written = reduce(original, if unfold { :unfolded } else { :folded }, tolerance)
+  written = reduce(original, tolerance, unfold)
 
   var largest = 0.0
   for at, listed in original.horizontal {

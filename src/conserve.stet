@@ -3,7 +3,7 @@ import ./accuracy { is_within, stays_close, supports }
 import ./grid { Grid }
 import ./ies { Fixture }
 import ./light { lumens }
-import ./reduce { Layout, reduce }
+import ./reduce { reduce }
 import ./rules
 import ./scaling { scale }
 import ./tolerance { Tolerance }
@@ -17,7 +17,7 @@ pub spec fn keeps_light(original: Fixture, written: Fixture) -> Bool {
 
 // Scaling can take a value past the error. The lamp is then trimmed less, which leaves more room
 // for the factor, and tends to bring that closer to 1.
-pub fn reduce_keeping_light(original: Fixture, layout: Layout, chosen: Tolerance) -> Grid {
+pub fn reduce_keeping_light(original: Fixture, chosen: Tolerance, unfold: Bool) -> Grid {
   claim keeps_light(original, Fixture { ..original, grid: result })
   claim stays_close(original.grid, result, chosen)
   claim rules.keeps_error(original.grid, result, chosen) by {
@@ -32,10 +32,10 @@ pub fn reduce_keeping_light(original: Fixture, layout: Layout, chosen: Tolerance
     rules.no_floor_keeps_dark(original.grid, result, chosen)
   }
 
-  claim if layout is :unfolded { result.symmetry is :asymmetric }
+  claim if unfold { result.symmetry is :asymmetric }
 
   // A lamp whose light is already close enough is left as it was trimmed.
-  spec usual = reduce(original.grid, layout, chosen)
+  spec usual = reduce(original.grid, chosen, unfold)
   claim if keeps_light(original, Fixture { ..original, grid: usual }) { result == usual }
   claim terminates
 
@@ -44,7 +44,7 @@ pub fn reduce_keeping_light(original: Fixture, layout: Layout, chosen: Tolerance
     invariant tolerance == chosen or not keeps_light(original, Fixture { ..original, grid: usual })
     decreases tolerance.error.units + tolerance.floor.units
 
-    trimmed = reduce(original.grid, layout, tolerance)
+    trimmed = reduce(original.grid, tolerance, unfold)
     if restore_light(original, trimmed) is some(grid) and is_acceptable(original, grid, chosen) {
       return grid
     }
@@ -53,7 +53,7 @@ pub fn reduce_keeping_light(original: Fixture, layout: Layout, chosen: Tolerance
     tolerance = tightened(tolerance)
   }
 
-  whole = if layout is :unfolded { unfold_exactly(original.grid) } else { original.grid }
+  whole = if unfold { unfold_exactly(original.grid) } else { original.grid }
   if not is_acceptable(original, whole, chosen) { panic("an untrimmed lamp keeps its light") }
   whole
 }

@@ -3,10 +3,10 @@ import ./samples { coarse_grid, fixture_of, random_grid }
 import ./tolerance { Percent }
 
 // Also has a plain renderer check the error and the symmetry.
-fn kept(grid: Grid, error: Percent, floor: Percent = 0, layout: Layout = :folded) -> Grid {
+fn kept(grid: Grid, error: Percent, floor: Percent = 0, unfold: Bool = false) -> Grid {
   original = fixture_of(grid, multiplier: 2)
   tolerance = Tolerance { error, floor, peak: grid.peak() }
-  written = reduce_keeping_light(original, layout, tolerance)
+  written = reduce_keeping_light(original, tolerance, unfold)
   expect_within(grid, written, tolerance)
   written
 }
@@ -22,7 +22,8 @@ test "a trimmed lamp is scaled, unless its light is already within 0.1%" {
 // At 5% only the ends are left, and their factor would take the 96 above 102.
 test "a lamp is trimmed less if its factor would exceed the error" {
   grid = Grid([0, 5, 10, 50, 70, 90], [0], [[100, 96, 100, 104, 103, 100]])
-  expect reduce(grid, :folded, Tolerance { error: 5, floor: 0, peak: 104 }).vertical == [0, 90]
+  tolerance = Tolerance { error: 5, floor: 0, peak: 104 }
+  expect reduce(grid, tolerance, unfold: false).vertical == [0, 90]
   expect kept(grid, 5) == Grid([0, 5, 10, 50, 90], [0], [[100.3, 96.31, 100.3, 104.3, 100.3]])
 }
 
@@ -48,19 +49,19 @@ test "a lamp is trimmed less if its values would be too large, or too small to s
 test "a lamp isn't trimmed if even an error of 0 changes its light" {
   needle = Grid([0, 0.000001, 0.000002], [0], [[2, 1, 0]])
   expect kept(needle, 0) == needle
-  expect kept(needle, 0, layout: :unfolded) == needle.covering(:asymmetric)
+  expect kept(needle, 0, unfold: true) == needle.covering(:asymmetric)
 }
 
 test "a lamp is unfolded without rounding, if that would change its light" {
   grid = Grid([0, 90], [90, 270], [[0, 0], [0.000000001, 0]])
-  circle = kept(grid, 1, layout: :unfolded)
+  circle = kept(grid, 1, unfold: true)
   expect circle.horizontal == [0, 90, 270, 360]
   expect circle.ring(0) == [0.000000001, 0, 0.000000001, 0]
 }
 
-test "a plain renderer finds both the light and the error kept" (seed: u32, layout: Layout) {
+test "a plain renderer finds both the light and the error kept" (seed: u32, unfold: Bool) {
   original = if each(true, false) { random_grid(seed) } else { coarse_grid(seed) }
-  written = kept(original, each(0, 1, 15, 100), each(0, 2), layout)
+  written = kept(original, each(0, 1, 15, 100), each(0, 2), unfold)
   expect (model_lumens(written) - model_lumens(original)).abs() <= model_lumens(original) * 0.001
-  if layout is :unfolded { expect written.symmetry == :asymmetric }
+  if unfold { expect written.symmetry == :asymmetric }
 }

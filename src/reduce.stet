@@ -6,9 +6,7 @@ import ./symmetry { Symmetry }
 import ./tolerance { Tolerance }
 import ./trim { trim }
 
-pub type Layout = folded | unfolded
-
-pub fn reduce(original: Grid, layout: Layout, tolerance: Tolerance) -> Grid {
+pub fn reduce(original: Grid, tolerance: Tolerance, unfold: Bool) -> Grid {
   claim stays_close(original, result, tolerance)
   claim is_symmetric(original, result.symmetry, tolerance)
   claim rules.keeps_error(original, result, tolerance) by {
@@ -23,14 +21,14 @@ pub fn reduce(original: Grid, layout: Layout, tolerance: Tolerance) -> Grid {
     rules.no_floor_keeps_dark(original, result, tolerance)
   }
 
-  claim if layout is :unfolded { result.symmetry is :asymmetric }
+  claim if unfold { result.symmetry is :asymmetric }
   claim if result.symmetry is :crosswise { original.symmetry is :crosswise }
 
   // Every grid gets an answer.
   claim never panics
   claim terminates
 
-  supported = candidates(original.symmetry, layout)
+  supported = candidates(original.symmetry, unfold)
     .filter(symmetry => supports(original, symmetry, tolerance))
 
   // Folding uses up some of the error, so the strongest symmetry doesn't always leave the fewest
@@ -38,7 +36,7 @@ pub fn reduce(original: Grid, layout: Layout, tolerance: Tolerance) -> Grid {
   var proposals = supported.map(symmetry => trim(original, symmetry, tolerance))
 
   // The last candidate folds nothing away, so its proposal always passes the check below.
-  spec last: Symmetry = if layout is :unfolded { :asymmetric } else { original.symmetry }
+  spec last: Symmetry = if unfold { :asymmetric } else { original.symmetry }
   proof accuracy.unfolding_is_exact(original, last, tolerance)
   prove any grid in proposals { stays_close(original, grid, tolerance) }
   prove every grid in proposals { supported.has(grid.symmetry) }
@@ -52,11 +50,11 @@ pub fn reduce(original: Grid, layout: Layout, tolerance: Tolerance) -> Grid {
 
 // The strongest comes first, and so wins a tie. The 2002 edition dropped the range from 90 to 270,
 // so it's only offered to a file that already has it.
-fn candidates(declared: Symmetry, layout: Layout) -> List<Symmetry> {
-  claim if layout is :unfolded { result == [:asymmetric] } else { result.has(declared) }
+fn candidates(declared: Symmetry, unfold: Bool) -> List<Symmetry> {
+  claim if unfold { result == [:asymmetric] } else { result.has(declared) }
   claim if result.has(:crosswise) { declared is :crosswise }
 
-  if layout is :unfolded { return [:asymmetric] }
+  if unfold { return [:asymmetric] }
   stronger = Symmetry.all[..Int(declared)].filter(symmetry => symmetry is not :crosswise)
   stronger + [declared]
 }

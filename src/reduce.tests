@@ -3,8 +3,8 @@ import ./samples { coarse_grid, random_grid }
 import ./tolerance { Percent }
 import ./units { Angle, Brightness }
 
-fn reduced(grid: Grid, error: Percent, layout: Layout = :folded) -> Grid {
-  reduce(grid, layout, Tolerance { error, floor: 0, peak: grid.peak() })
+fn reduced(grid: Grid, error: Percent, unfold: Bool = false) -> Grid {
+  reduce(grid, Tolerance { error, floor: 0, peak: grid.peak() }, unfold)
 }
 
 fn circle(values: [Brightness]) -> Grid {
@@ -27,13 +27,13 @@ test "the range from 90 to 270 is kept, but never introduced" {
 
 test "an unfolded grid covers the circle" {
   full = circle([100, 110, 100, 110, 100])
-  expect reduced(full.covering(:quadrant), 0, :unfolded) == full
+  expect reduced(full.covering(:quadrant), 0, unfold: true) == full
 }
 
 test "the extremes of brightness and angle don't overflow" {
   most: Brightness = 9_223_372_036.854775807
   grid = Grid([0, 0.000001, 180], [0, 359.999999, 360], List.filled(3, [most, most, most]))
-  expect reduced(grid, each(0, 100), :unfolded).value_count() == 4
+  expect reduced(grid, each(0, 100), unfold: true).value_count() == 4
   expect reduced(Grid([0, 45, 90], [0], [[0, 0, 0]]), 1).value_count() == 2
 }
 
@@ -47,32 +47,32 @@ test "a fold is passed over if rounding would take it past the error" {
   expect reduced(grid, 1.0001).symmetry == :bilateral
 }
 
-test "a plain renderer finds the error kept and the symmetry true" (seed: u32, layout: Layout) {
+test "a plain renderer finds the error kept and the symmetry true" (seed: u32, unfold: Bool) {
   original = random_grid(seed)
   tolerance = Tolerance { error: each(0, 1, 15), floor: each(0, 2), peak: original.peak() }
-  expect_faithful(original, layout, tolerance)
+  expect_faithful(original, tolerance, unfold)
 }
 
-test "it finds the same where rounding matters" (seed: u32, layout: Layout) {
+test "it finds the same where rounding matters" (seed: u32, unfold: Bool) {
   for variant in 0..40 {
     original = coarse_grid(Int(seed) * 40 + variant)
     floors: List<Percent> = [0, 50, 70, 90]
     for floor in floors {
-      expect_faithful(original, layout, Tolerance { error: 50, floor, peak: original.peak() })
+      expect_faithful(original, Tolerance { error: 50, floor, peak: original.peak() }, unfold)
     }
   }
 }
 
-fn expect_faithful(original: Grid, layout: Layout, tolerance: Tolerance) {
-  written = reduce(original, layout, tolerance)
-  if layout is :folded { expect written.value_count() <= original.value_count() }
+fn expect_faithful(original: Grid, tolerance: Tolerance, unfold: Bool) {
+  written = reduce(original, tolerance, unfold)
+  if not unfold { expect written.value_count() <= original.value_count() }
   expect_within(original, written, tolerance)
 }
 
 test "no other symmetry that could be written leaves fewer values" (seed: u32) {
   original = if each(true, false) { random_grid(seed) } else { coarse_grid(seed) }
   tolerance = Tolerance { error: each(1, 50), floor: each(0, 70), peak: original.peak() }
-  written = reduce(original, :folded, tolerance)
+  written = reduce(original, tolerance, unfold: false)
   for symmetry in Symmetry.all[..Int(original.symmetry) + 1] {
     if symmetry is :crosswise and original.symmetry is not :crosswise { continue }
     other = trim(original, symmetry, tolerance)
@@ -84,10 +84,10 @@ test "no other symmetry that could be written leaves fewer values" (seed: u32) {
 
 test "written values are the original's, and only an end plane is interpolated" (
   seed: u32,
-  layout: Layout,
+  unfold: Bool,
 ) {
   original = random_grid(seed)
-  written = reduced(original, 15, layout)
+  written = reduced(original, 15, unfold)
   measured = original.horizontal.flat_map(angle => model_mirrors(original, F64(angle)))
   for at, around in written.horizontal {
     if 0 < at < written.horizontal.size - 1 {

@@ -3,7 +3,7 @@ import cli
 import ./change
 import ./conserve { keeps_light, reduce_keeping_light }
 import ./ies { Fixture }
-import ./reduce { Layout, reduce }
+import ./reduce { reduce }
 import ./rules
 import ./tolerance { Percent, Tolerance }
 
@@ -46,16 +46,15 @@ pub fn rewrite(original: Fixture, settings: Settings) -> Tidied {
     peak: original.grid.peak(),
   }
 
-  spec trimmed = reduce(original.grid, if settings.unfold { :unfolded } else { :folded }, chosen)
+  spec trimmed = reduce(original.grid, chosen, settings.unfold)
   spec usual = Fixture { ..original, grid: trimmed }
   claim if not settings.keep_light or keeps_light(original, usual) { result.fixture == usual }
 
   tolerance = Tolerance { error: settings.error, floor: settings.floor, peak: original.grid.peak() }
-  layout: Layout = if settings.unfold { :unfolded } else { :folded }
   grid = if settings.keep_light {
-    reduce_keeping_light(original, layout, tolerance)
+    reduce_keeping_light(original, tolerance, settings.unfold)
   } else {
-    reduce(original.grid, layout, tolerance)
+    reduce(original.grid, tolerance, settings.unfold)
   }
 
   fixture = Fixture { header: original.header, grid }
