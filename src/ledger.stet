@@ -1,18 +1,19 @@
 // What `library` reports: a CSV row for each lamp, and the totals.
 import system
 import ./change { Change }
+import ./exit
 import ./ies { Fixture }
 import ./light
 import ./units { Degrees }
 
 pub table Status | label: Str   | exit_code: u8 {
-  written        | "written"    | 0
-  planned        | "planned"    | 0
-  current        | "current"    | 0
-  invalid        | "invalid"    | 1
-  no_tilt        | "no-tilt"    | 1
-  unreadable     | "unreadable" | 2
-  unwritable     | "unwritable" | 3
+  written        | "written"    | exit.success
+  planned        | "planned"    | exit.success
+  current        | "current"    | exit.success
+  invalid        | "invalid"    | exit.invalid_file
+  no_tilt        | "no-tilt"    | exit.invalid_file
+  unreadable     | "unreadable" | exit.cannot_read
+  unwritable     | "unwritable" | exit.cannot_write
 }
 
 // Why a lamp failed.
@@ -60,4 +61,6 @@ pub fn totals(rows: [Row]) -> Text {
   "{counts.join(", ")}; {original} bytes before, {tidied} after"
 }
 
-pub fn exit_code(rows: [Row]) -> u8 { rows.map(row => row.status.exit_code).max() else 0 }
+pub fn exit_code(rows: [Row]) -> u8 {
+  rows.map(row => row.status.exit_code).max() else exit.success
+}

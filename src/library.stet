@@ -3,6 +3,7 @@ import io
 import printf
 import ./change
 import ./destination { Destination }
+import ./exit { Failure }
 import ./ies
 import ./ledger { Figures, Refusal, Row }
 import ./originals { MayBeOriginal }
@@ -10,14 +11,8 @@ import ./overlap { overlaps }
 import ./source { Entry, File, Source }
 import ./tidying { Settings }
 
-// What ends a whole run. A lamp that fails only gets a row.
-pub type Stop =
-  | unreadable_source(io.Error)
-  | overlap
-  | may_overlap(io.Error)
-  | lost_report(io.Error)
-
-// Returns the exit code.
+// Returns the exit code. It fails if the whole run has to stop, but a lamp that fails only gets a
+// row.
 pub fn run(from: Path, to: Path, settings: Settings, is_dry_run: Bool) -> u8 {
   claim before print(_) { overlaps(_, from, to) returned false }
   claim before tidy_lamp(_, _, chosen, place) {
@@ -29,9 +24,11 @@ pub fn run(from: Path, to: Path, settings: Settings, is_dry_run: Bool) -> u8 {
 
   claim never uses Destination.update except [tidy_lamp]
 
-  source = Source.open(from) catch e { fail Stop.unreadable_source(e) }
-  is_overlapping = overlaps(source, from, to) catch e { fail Stop.may_overlap(e) }
-  if is_overlapping { fail Stop.overlap }
+  source = Source.open(from) catch e {
+    fail Failure { exit_code: exit.cannot_read, message: e.unquoted() }
+  }
+
+  refuse_overlap(source, from, to)
 
   var destination = Destination(to, is_dry_run), rows = List<Row>()
   print(ledger.heading)
@@ -47,6 +44,22 @@ pub fn run(from: Path, to: Path, settings: Settings, is_dry_run: Bool) -> u8 {
 
   io.print_error(ledger.totals(rows))
   ledger.exit_code(rows)
+}
+
+fn refuse_overlap(source: Source, from: Path, to: Path) {
+  is_overlapping = overlaps(source, from, to) catch e {
+    fail Failure {
+      exit_code: exit.may_harm_original,
+      message: "can't tell whether SOURCE and DEST overlap: {e}",
+    }
+  }
+
+  if is_overlapping {
+    fail Failure {
+      exit_code: exit.may_harm_original,
+      message: "SOURCE and DEST overlap: they're the same folder, or one is inside the other",
+    }
+  }
 }
 
 fn tidy_lamp(
@@ -96,5 +109,10 @@ fn tidy_lamp(
 }
 
 fn print(line: [u8]) {
-  io.write_stdout(line) catch e { fail Stop.lost_report(e) }
+  io.write_stdout(line) catch e {
+    fail Failure {
+      exit_code: exit.cannot_write,
+      message: "stopped, since the report can't be printed: {e.unquoted()}",
+    }
+  }
 }

@@ -3,6 +3,7 @@ import cli
 import io
 import printf
 import ./destination { Destination }
+import ./exit { Failure, complain }
 import ./ies
 import ./library
 import ./links
@@ -32,14 +33,8 @@ type Files = List<cli.FileOrDash> where it.size > 0
 Command is cli.Cli
 Tidy is cli.Cli { out as "-o --out" }
 
-const invalid_file: u8 = 1
-const cannot_start: u8 = 2
-const cannot_write: u8 = 3
-
 const standard_input: Path = "/dev/stdin"
 const standard_output: Path = "/dev/stdout"
-
-data Failure { exit_code: u8, message: Text }
 
 // `is_stream` says that standard input was read like a pipe. That may still be a file, such as one
 // that has been partly read already.
@@ -52,27 +47,19 @@ claim never uses Destination.update except [library.run]
 
 fn main() -> u8 {
   command = cli.read<Command>("iesnorm") catch e { return cli.report(e) }
+  carry_out(command) catch failure { complain(failure) }
+}
+
+// Returns the exit code.
+fn carry_out(command: Command) -> u8 {
   match command {
     :check(files) => check_all(files)
     :tidy(file, options) => {
-      tidy(file, options) catch failure { return complain(failure) }
-      0
+      tidy(file, options)
+      exit.success
     }
-    :library(source, dest, options) => tidy_library(source.path(), dest.path(), options)
-  }
-}
-
-fn tidy_library(source: Path, dest: Path, options: Library) -> u8 {
-  library.run(source, dest, options.settings, options.dry_run) catch stop {
-    message: Text = match stop {
-      :unreadable_source(e) => e.unquoted()
-      :overlap => "SOURCE and DEST overlap: they're the same folder, or one is inside the other"
-      :may_overlap(e) => "can't tell whether SOURCE and DEST overlap: {e}"
-      :lost_report(e) => "stopped, since the report can't be printed: {e.unquoted()}"
-    }
-
-    exit_code = if stop is :lost_report(_) { cannot_write } else { cannot_start }
-    complain(Failure { exit_code, message })
+    :library(source, dest, options) =>
+      library.run(source.path(), dest.path(), options.settings, options.dry_run)
   }
 }
 
@@ -80,7 +67,7 @@ fn tidy_library(source: Path, dest: Path, options: Library) -> u8 {
 fn check_all(files: [cli.FileOrDash]) -> u8 {
   claim never uses files except [files.read]
 
-  var exit_code: u8 = 0
+  var exit_code = exit.success
   for file in files {
     check(file) catch failure { exit_code = max(exit_code, complain(failure)) }
   }
@@ -161,7 +148,7 @@ fn save(out: Path?, contents: [u8]) {
   claim never uses files except [io.save_or_print]
 
   io.save_or_print(out, add => add(contents)) catch e {
-    fail Failure { exit_code: cannot_write, message: e.unquoted() }
+    fail Failure { exit_code: exit.cannot_write, message: e.unquoted() }
   }
 }
 
@@ -169,12 +156,15 @@ fn save(out: Path?, contents: [u8]) {
 fn refuse_overwrite(input: Input, out: Path?, written: [u8]) {
   replaced: List<u8> = if out is some(path) { read_replaced(path) } else { [] }
   is_harmful = would_overwrite(input, out else standard_output, written) catch e {
-    fail Failure { exit_code: cannot_write, message: e.unquoted() }
+    fail Failure { exit_code: exit.cannot_write, message: e.unquoted() }
   }
 
   if is_harmful {
     name = if out is none { "standard output" } else { "--out" }
-    fail Failure { exit_code: cannot_start, message: "{name} would overwrite the original" }
+    fail Failure {
+      exit_code: exit.may_harm_original,
+      message: "{name} would overwrite the original",
+    }
   }
 
   // This comes last, so that nobody is told to remove their input.
@@ -184,7 +174,7 @@ fn refuse_overwrite(input: Input, out: Path?, written: [u8]) {
 // Returns what a save at this path would replace, which is nothing for a stream or a device.
 fn read_replaced(out: Path) -> List<u8> {
   is_ordinary = (io.stat(out)?.kind == :file and not links.is_standard_stream(out)) catch e {
-    fail Failure { exit_code: cannot_write, message: e.unquoted() }
+    fail Failure { exit_code: exit.cannot_write, message: e.unquoted() }
   }
 
   if not is_ordinary { return [] }
@@ -192,7 +182,7 @@ fn read_replaced(out: Path) -> List<u8> {
 }
 
 fn refusal(doubt: MayBeOriginal) -> Failure {
-  Failure { exit_code: cannot_start, message: doubt.explanation() }
+  Failure { exit_code: exit.may_harm_original, message: doubt.explanation() }
 }
 
 fn would_overwrite(input: Input, destination: Path, written: [u8]) -> Bool {
@@ -220,7 +210,7 @@ fn read(file: cli.FileOrDash) -> Input {
   }
 
   read_input(file.path()) catch e {
-    fail Failure { exit_code: cannot_start, message: e.unquoted() }
+    fail Failure { exit_code: exit.cannot_read, message: e.unquoted() }
   }
 }
 
@@ -236,15 +226,10 @@ fn read_input(path: Path?) -> Input {
 
 fn parse(file: cli.FileOrDash, contents: [u8]) -> ies.Fixture {
   ies.read(contents) catch Invalid(e) {
-    fail Failure { exit_code: invalid_file, message: "{name_of(file)}: {e.explanation()}" }
+    fail Failure { exit_code: exit.invalid_file, message: "{name_of(file)}: {e.explanation()}" }
   }
 }
 
 fn name_of(file: cli.FileOrDash) -> Text {
   if file.file() is none { "standard input" } else { printf.replace_control_chars(file.text()) }
-}
-
-fn complain(failure: Failure) -> u8 {
-  io.print_error("iesnorm: {failure.message}")
-  failure.exit_code
 }
