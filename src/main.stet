@@ -1,16 +1,15 @@
 // The command line, and the commands that work on single files.
 import cli
 import io
-import printf
 import ./destination { Destination }
 import ./exit { Failure, complain }
 import ./ies
+import ./input { Input }
 import ./library
 import ./links
 import ./originals { MayBeOriginal, is_replaceable }
 import ./report
 import ./tidying { Settings, keeps_rules }
-import ./words { Invalid }
 
 // Checks and shrinks type C IES photometric files. A FILE of - is standard input.
 type Command =
@@ -33,12 +32,7 @@ type Files = List<cli.FileOrDash> where it.size > 0
 Command is cli.Cli
 Tidy is cli.Cli { out as "-o --out" }
 
-const standard_input: Path = "/dev/stdin"
 const standard_output: Path = "/dev/stdout"
-
-// `is_stream` says that standard input was read like a pipe. That may still be a file, such as one
-// that has been partly read already.
-data Input { contents: List<u8>, stat: io.Stat?, is_stream: Bool = false }
 
 // Only `tidy` and `library` change files, so their claims cover all that the program saves.
 claim never uses files except [files.read, save, Destination.update]
@@ -76,8 +70,8 @@ fn check_all(files: [cli.FileOrDash]) -> u8 {
 }
 
 fn check(file: cli.FileOrDash) {
-  fixture = parse(file, read(file).contents)
-  Console.print("{name_of(file)}\n{report.describe(fixture)}")
+  input = Input.read(file)
+  Console.print("{input.name}\n{report.describe(input.parse())}")
 }
 
 spec fn spares_original(source: Input, destination: Path, written: [u8]) -> Bool {
@@ -108,7 +102,7 @@ spec fn has_room(out: Path) -> Bool {
 fn tidy(file: cli.FileOrDash, options: Tidy) {
   // The rules hold between the bytes that were read and the bytes that are saved.
   claim before save(_, contents) {
-    last read returned source
+    last Input.read returned source
       and ies.read(source.contents) returns given
       and ies.read(contents) returns saved
       and keeps_rules(given, saved, options.settings)
@@ -117,7 +111,7 @@ fn tidy(file: cli.FileOrDash, options: Tidy) {
 
   // Wherever it writes, it has just looked there, and found that the original won't be harmed.
   claim before save(destination, contents) {
-    last read returned source
+    last Input.read returned source
       and spares_original(source, destination else standard_output, contents)
   }
 
@@ -131,15 +125,15 @@ fn tidy(file: cli.FileOrDash, options: Tidy) {
   claim if succeeds { save returned _ }
   claim never uses files except [files.read, save]
 
-  input = read(file)
-  original = parse(file, input.contents)
+  input = Input.read(file)
+  original = input.parse()
   tidied = tidying.rewrite(original, options.settings)
 
   out = options.out?.path()
   refuse_overwrite(input, out, tidied.contents)
   save(out, tidied.contents)
   summary = report.compare(original, tidied.fixture, input.contents.size, tidied.contents.size)
-  io.print_error("{name_of(file)}\n{summary}")
+  io.print_error("{input.name}\n{summary}")
 }
 
 fn save(out: Path?, contents: [u8]) {
@@ -198,38 +192,4 @@ fn would_overwrite(input: Input, destination: Path, written: [u8]) -> Bool {
   written != input.contents
     and existing.size == input.contents.size
     and io.read(destination) == input.contents
-}
-
-fn read(file: cli.FileOrDash) -> Input {
-  // No input's identity is left out, since that would let `tidy` treat a file as a pipe.
-  claim if succeeds {
-    (last io.stat(asked) returned found
-        and asked == (file.path() else standard_input)
-        and result.stat == found)
-      or (file.path() is none and last io.File.stat returned opened and result.stat == opened)
-  }
-
-  read_input(file.path()) catch e {
-    fail Failure { exit_code: exit.cannot_read, message: e.unquoted() }
-  }
-}
-
-fn read_input(path: Path?) -> Input {
-  if path is some(named) {
-    return Input { contents: io.reader(named).read_all(), stat: io.stat(named) }
-  }
-
-  redirected = io.open_stdin()
-    else return Input { contents: io.read_stdin(), stat: io.stat(standard_input), is_stream: true }
-  Input { contents: redirected.read_all(), stat: redirected.stat() }
-}
-
-fn parse(file: cli.FileOrDash, contents: [u8]) -> ies.Fixture {
-  ies.read(contents) catch Invalid(e) {
-    fail Failure { exit_code: exit.invalid_file, message: "{name_of(file)}: {e.explanation()}" }
-  }
-}
-
-fn name_of(file: cli.FileOrDash) -> Text {
-  if file.file() is none { "standard input" } else { printf.replace_control_chars(file.text()) }
 }
