@@ -1,4 +1,5 @@
 // Points both commands at files that may be originals.
+import file_details
 import server/scenarios { CommandResult, main_host, read_file, run_command, write_file }
 import ./tool { lamp, tilt_table, with_crlf, with_tool }
 
@@ -122,6 +123,22 @@ test "--out doesn't replace a tilt file" with scenarios {
     write_file("mh.tlt", tilt_table)
     expect run_command("tidy bay.ies -o mh.tlt") == refusal("mh.tlt")
     expect read_file("mh.tlt") == tilt_table
+  })
+}
+
+test "an --out that can't be read stays, even if it's a copy of the input" with scenarios {
+  with_tool(() => {
+    older: Text = each("", flood, small_flood)
+    write_file("old.ies", older)
+    main_host().edit_disk(disk => {
+      with Fs, Disk, FileInfo, FileControl = edit disk { file_details.chmod("old.ies", 0o200) }
+    })
+
+    files = all_files()
+    stderr = "iesnorm: can't read old.ies: access is denied, so it may be an original. "
+      + "You must remove it to have it replaced.\n"
+    expect run_command("tidy - -o old.ies", input: flood) == CommandResult { exit_code: 2, stderr }
+    expect all_files() == files
   })
 }
 
