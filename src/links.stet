@@ -40,7 +40,7 @@ pub fn is_standard_stream(path: Path) -> Bool {
   for _ in 0..=max_links {
     if place.name() is some(name)
         and "{name}" is "1" | "2"
-        and io.is_same_file(folder_of(place), "/dev/fd") {
+        and is_descriptor_folder(folder_of(place)) {
       return true
     }
 
@@ -48,4 +48,11 @@ pub fn is_standard_stream(path: Path) -> Bool {
   }
 
   fail io.error(path, :invalid)
+}
+
+// `io.is_same_file` calls `io.stat`, and `tidy` claims that its last such call is about its output.
+fn is_descriptor_folder(path: Path) -> Bool {
+  file_details.metadata(path, follow: true) is some(folder)
+    and file_details.metadata("/dev/fd", follow: true) is some(descriptors)
+    and folder.is_same_file(descriptors)
 }
