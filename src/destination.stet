@@ -15,6 +15,14 @@ pub fn Destination.new(path: Path, is_dry_run: Bool) -> Destination {
   Destination { path, is_dry_run, stale_tilts: Set() }
 }
 
+// How DEST's copy of a file compares with the one to be saved.
+type State =
+  | current    // it was already right when the run began
+  | refreshed  // it's right now, since it was saved for an earlier lamp that shares it
+  | stale      // it's missing or different
+
+data Compared { file: read File, state: State }
+
 // The file has been saved, or else read and found to have these very bytes.
 spec fn is_in_place(file: File) -> Bool {
   (any io.Folder.save(_, path, data) returned _ { path == file.path and data == file.contents })
@@ -68,39 +76,63 @@ pub fn Destination.update(edit self, source: Source, lamp: File, tilt: File?) ->
     io.Folder.sync_all,
   ]
 
-  has_lamp = @holds_lamp(source, lamp)
-  var has_tilt = true, had_tilt = true
-  if tilt is some(file) {
-    has_tilt = @holds_tilt(source, file)
-    if not has_tilt { @stale_tilts.add(file.path) }
-    had_tilt = not @stale_tilts.has(file.path)
-  }
+  found_lamp = @compare_lamp(source, lamp)
+  found_tilt: Compared? = if tilt is some(file) { @compare_tilt(source, file) } else { none }
+  if not @is_dry_run { @save(found_lamp, found_tilt) }
+  status(are_current(found_lamp, found_tilt), @is_dry_run)
+}
 
-  is_current = has_lamp and had_tilt
-  if @is_dry_run {
-    return if is_current { :current } else { :planned }
-  }
+table status(was_current: Bool, is_dry_run: Bool) -> Status {
+  true  | _     => :current
+  false | true  => :planned
+  false | false => :written
+}
 
-  // No folder can be made through such a link, and trying would print advice about package.stet.
-  if links.dangles(@path) { fail io.error(@path, :missing) }
+fn are_current(lamp: Compared, tilt: Compared?) -> Bool {
+  lamp.state is :current and (tilt is none or tilt?.state == :current)
+}
 
-  folder = io.Folder.open_or_create(@path)
-  parent = folder_of(lamp.path)
-  if not is_current and not parent.is_empty() { folder.make_folders(parent) }
+fn Destination.save(self, lamp: Compared, tilt: Compared?) {
+  folder = @open_or_create()
+  parent = folder_of(lamp.file.path)
+  if not are_current(lamp, tilt) and not parent.is_empty() { folder.make_folders(parent) }
 
   // The tilt file is made durable first, so that no crash leaves the lamp without it.
-  if tilt is some(file) { make_durable(folder, file, has_tilt) }
-  make_durable(folder, lamp, has_lamp)
-  if is_current { :current } else { :written }
+  if tilt is some(found) { make_durable(folder, found) }
+  make_durable(folder, lamp)
+}
+
+fn Destination.open_or_create(self) -> io.Folder {
+  // No folder can be made through such a link, and trying would print advice about package.stet.
+  if links.dangles(@path) { fail io.error(@path, :missing) }
+  io.Folder.open_or_create(@path)
 }
 
 // A file that's already there may have been left unsynced, as by a run that was killed.
-fn make_durable(folder: io.Folder, file: File, is_there: Bool) {
-  if is_there {
-    folder.sync_all([file.path, folder_of(file.path)])
-  } else {
-    folder.save(file.path, file.contents)
+fn make_durable(folder: io.Folder, found: Compared) {
+  path = found.file.path
+  match found.state {
+    :stale => folder.save(path, found.file.contents)
+    :current | :refreshed => folder.sync_all([path, folder_of(path)])
   }
+}
+
+fn Destination.compare_lamp(self, source: Source, lamp: File) -> Compared {
+  from lamp
+
+  Compared { file: lamp, state: if @holds_lamp(source, lamp) { :current } else { :stale } }
+}
+
+// A tilt file that was stale counts for every lamp that shares it, and not just the first.
+fn Destination.compare_tilt(edit self, source: Source, tilt: File) -> Compared {
+  from tilt
+
+  if not @holds_tilt(source, tilt) {
+    @stale_tilts.add(tilt.path)
+    return Compared { file: tilt, state: :stale }
+  }
+
+  Compared { file: tilt, state: if @stale_tilts.has(tilt.path) { :refreshed } else { :current } }
 }
 
 // Says whether DEST has this lamp already. Fails if what's there instead has to stay.
