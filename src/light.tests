@@ -1,4 +1,5 @@
 import math { pi }
+import ./peak { peak_candelas }
 import ./renderer { model_brightness, model_line }
 import ./samples { coarse_grid, fixture_of, random_grid }
 

@@ -1,6 +1,7 @@
 // What the commands tell the user.
 import ./ies { Fixture }
-import ./light { Direction, Edge }
+import ./light { Edge }
+import ./peak { Direction, peak_candelas, peak_direction }
 import ./units { Degrees, plain }
 
 data Row { label: Text, value: Text }
@@ -26,8 +27,8 @@ fn facts(fixture: Fixture) -> List<Row> {
     Row { label: "vertical angles", value: "{grid.vertical.size}" },
     Row { label: "horizontal angles", value: "{grid.horizontal.size}" },
     Row { label: "brightness values", value: "{grid.value_count()}" },
-    Row { label: "peak", value: "{light.peak_candelas(fixture).to_fixed(1)} cd" },
-    direction_row(light.peak_direction(grid)),
+    Row { label: "peak", value: "{peak_candelas(fixture).to_fixed(1)} cd" },
+    direction_row(peak_direction(grid)),
     Row { label: "total light", value: "{light.lumens(fixture).to_fixed(1)} lm" },
   ]
   for edge in Edge.all {
