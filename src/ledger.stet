@@ -5,6 +5,7 @@ import ./exit
 import ./ies { Fixture }
 import ./light
 import ./units { Degrees }
+import ./widths { width_at_peak }
 
 pub table Status | label: Str   | exit_code: u8 {
   written        | "written"    | exit.success
@@ -29,7 +30,7 @@ pub const heading = "file,status,bytes before,bytes after,lumens before,lumens a
   + "beam before,beam after,worst change\n"
 
 pub fn measure(fixture: Fixture, bytes: Size) -> Measures {
-  Measures { bytes, lumens: light.lumens(fixture), beam: light.width_at_peak(fixture.grid, :beam) }
+  Measures { bytes, lumens: light.lumens(fixture), beam: width_at_peak(fixture.grid, :beam) }
 }
 
 // It's bytes, since a file's name needn't be UTF-8.

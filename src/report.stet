@@ -1,8 +1,9 @@
 // What the commands tell the user.
 import ./ies { Fixture }
-import ./light { Edge }
+import ./light
 import ./peak { Direction, peak_candelas, peak_direction }
 import ./units { Degrees, plain }
+import ./widths { Edge }
 
 data Row { label: Text, value: Text }
 
@@ -32,12 +33,12 @@ fn facts(fixture: Fixture) -> List<Row> {
     Row { label: "total light", value: "{light.lumens(fixture).to_fixed(1)} lm" },
   ]
   for edge in Edge.all {
-    for cut in [light.along, light.across] {
+    for cut in [widths.along, widths.across] {
       planes = "{plain(cut.front)}-{plain(cut.back())}"
-      rows.push(width_row(edge, planes, light.width(grid, cut, edge)))
+      rows.push(width_row(edge, planes, widths.width(grid, cut, edge)))
     }
 
-    rows.push(width_row(edge, "at peak", light.width_at_peak(grid, edge)))
+    rows.push(width_row(edge, "at peak", widths.width_at_peak(grid, edge)))
   }
 
   rows

@@ -1,5 +1,37 @@
 // Why scaling leaves a width alone: each step only compares values, or takes their ratio.
-part of light
+part of widths
+
+// Scaling a lamp by any ratio leaves its widths exactly as they were.
+pub proof fn scaling_keeps_widths(a: Grid, b: Grid, ratio: Ratio, cut: Cut, edge: Edge) {
+  require ratio.scales_grid(a, b)
+  claim width(a, cut, edge) == width(b, cut, edge)
+
+  outlines_scale(a, b, ratio, cut)
+  scaling_keeps_lobes(outline(a, cut), outline(b, cut), ratio, edge)
+}
+
+pub proof fn scaling_keeps_the_peak(a: Grid, b: Grid, ratio: Ratio, edge: Edge) {
+  require ratio.scales_grid(a, b)
+  claim peak_direction(a) == peak_direction(b)
+  claim width_at_peak(a, edge) == width_at_peak(b, edge)
+
+  peaks_scale(a, b, ratio)
+  if peak_direction(a) is some(direction) {
+    scaling_keeps_widths(a, b, ratio, Cut { front: direction.horizontal }, edge)
+  }
+}
+
+pub data Ratio { times: Int, over: Int } where times > 0 and over > 0
+
+spec fn Ratio.scales(self, from: Int, to: Int) -> Bool { from * @times == to * @over }
+
+pub spec fn Ratio.scales_grid(self, from: Grid, to: Grid) -> Bool {
+  from.vertical == to.vertical
+    and from.horizontal == to.horizontal
+    and every at, plane in from.planes {
+      every row, value in plane { @scales(value.units, to.planes[at][row].units) }
+    }
+}
 
 spec fn Ratio.scales_points(self, from: [Point], to: [Point]) -> Bool {
   from.size == to.size and every at, point in from { @scales_point(point, to[at]) }
