@@ -3,7 +3,7 @@ import io
 import ./ledger { Status }
 import ./links
 import ./originals { MayBeOriginal, is_replaceable }
-import ./source { File, Source, folder_of }
+import ./source { File, Source, folder_in_library }
 
 pub type Destination {
   pub readonly path: Path,
@@ -94,7 +94,7 @@ fn are_current(lamp: Compared, tilt: Compared?) -> Bool {
 
 fn Destination.save(self, lamp: Compared, tilt: Compared?) {
   folder = @open_or_create()
-  parent = folder_of(lamp.file.path)
+  parent = folder_in_library(lamp.file.path)
   if not are_current(lamp, tilt) and not parent.is_empty() { folder.make_folders(parent) }
 
   // The tilt file is made durable first, so that no crash leaves the lamp without it.
@@ -113,7 +113,7 @@ fn make_durable(folder: io.Folder, found: Compared) {
   path = found.file.path
   match found.state {
     :stale => folder.save(path, found.file.contents)
-    :current | :refreshed => folder.sync_all([path, folder_of(path)])
+    :current | :refreshed => folder.sync_all([path, folder_in_library(path)])
   }
 }
 
@@ -137,7 +137,7 @@ fn Destination.compare_tilt(edit self, source: Source, tilt: File) -> Compared {
 
 // Says whether DEST has this lamp already. Fails if what's there instead has to stay.
 fn Destination.holds_lamp(self, source: Source, lamp: File) -> Bool {
-  (folder, older) = @look(source, lamp.path) else return false
+  (folder, older) = @find_existing(source, lamp.path) else return false
   held = folder.read(lamp.path) catch e {
     if older.kind is :file { fail MayBeOriginal.unreadable(e) }
     fail e
@@ -150,7 +150,7 @@ fn Destination.holds_lamp(self, source: Source, lamp: File) -> Bool {
 
 // Says whether DEST has this tilt file already. Fails if anything but a plain file is there.
 fn Destination.holds_tilt(self, source: Source, tilt: File) -> Bool {
-  (folder, older) = @look(source, tilt.path) else return false
+  (folder, older) = @find_existing(source, tilt.path) else return false
   if older.kind is :file and older.size != tilt.contents.size { return false }
 
   // A copy that can't be read may still be replaced.
@@ -158,7 +158,7 @@ fn Destination.holds_tilt(self, source: Source, tilt: File) -> Bool {
 }
 
 // Returns DEST and what it has at this path, if anything. Fails if the way there is blocked.
-fn Destination.look(self, source: Source, path: Str) -> (io.Folder, io.Stat)? {
+fn Destination.find_existing(self, source: Source, path: Str) -> (io.Folder, io.Stat)? {
   folder = io.Folder.open_to_read(@path) catch io.Error { reason: :missing, .. } { return none }
   for at, byte in path.bytes {
     if byte != '/' { continue }

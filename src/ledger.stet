@@ -20,7 +20,7 @@ pub table Status | label: Str   | exit_code: u8 {
 // Why a lamp failed.
 pub data Refusal { status: Status, reason: Text }
 
-pub data Measures { bytes: Size, lumens: F64, beam: Degrees? }
+pub data Measures { file_size: Size, lumens: F64, beam: Degrees? }
 pub data Figures { original: Measures, tidied: Measures, worst_change: Change }
 
 // A lamp that failed has no figures.
@@ -29,8 +29,8 @@ pub data Row { path: Text, status: Status, figures: Figures? }
 pub const heading = "file,status,bytes before,bytes after,lumens before,lumens after,"
   + "beam before,beam after,worst change\n"
 
-pub fn measure(fixture: Fixture, bytes: Size) -> Measures {
-  Measures { bytes, lumens: light.lumens(fixture), beam: width_at_peak(fixture.grid, :beam) }
+pub fn measure(fixture: Fixture, file_size: Size) -> Measures {
+  Measures { file_size, lumens: light.lumens(fixture), beam: width_at_peak(fixture.grid, :beam) }
 }
 
 // It's bytes, since a file's name needn't be UTF-8.
@@ -40,7 +40,7 @@ pub fn Row.line(self) -> List<u8> {
 }
 
 fn Figures.cells(self) -> Text {
-  "{@original.bytes},{@tidied.bytes},"
+  "{@original.file_size},{@tidied.file_size},"
     + "{@original.lumens.to_fixed(1)},{@tidied.lumens.to_fixed(1)},"
     + "{beam_cell(@original.beam)},{beam_cell(@tidied.beam)},{@worst_change}"
 }
@@ -57,8 +57,8 @@ fn quoted(name: [u8]) -> List<u8> {
 pub fn totals(rows: [Row]) -> Text {
   counts = Status.all.map(status => "{rows.count(row => row.status == status)} {status.label}")
   measured = rows.filter_map(row => row.figures)
-  original = measured.sum(figures => figures.original.bytes)
-  tidied = measured.sum(figures => figures.tidied.bytes)
+  original = measured.sum(figures => figures.original.file_size)
+  tidied = measured.sum(figures => figures.tidied.file_size)
   "{counts.join(", ")}; {original} bytes before, {tidied} after"
 }
 

@@ -1,6 +1,6 @@
 const figures = Figures {
-  original: Measures { bytes: 220, lumens: 313.44, beam: 15 },
-  tidied: Measures { bytes: 110, lumens: 0.0, beam: none },
+  original: Measures { file_size: 220, lumens: 313.44, beam: 15 },
+  tidied: Measures { file_size: 110, lumens: 0.0, beam: none },
   worst_change: 0.5,
 }
 

@@ -90,7 +90,7 @@ fn tidy_lamp(
   lamp = source.read(entry)
   tidied = tidying.rewrite(lamp.fixture, settings)
   figures = Figures {
-    original: ledger.measure(lamp.fixture, lamp.bytes),
+    original: ledger.measure(lamp.fixture, lamp.file_size),
     tidied: ledger.measure(tidied.fixture, tidied.contents.size),
     worst_change: change.worst(lamp.fixture.grid, tidied.fixture.grid),
   }

@@ -9,18 +9,21 @@ pub const max_links = 40
 
 // Returns the path that a link holds, or none if the last name in this path isn't a link.
 pub fn follow(path: Path) -> Path? {
-  link = beside(path, (try path.name()).bytes)  // This drops a final slash, which would follow it.
+  // This drops a final slash, which would follow the link.
+  link = resolve_from(path, (try path.name()).bytes)
   if file_details.metadata(link, follow: false)?.kind != :link { return none }
-  beside(link, file_details.link_target(link))
+  resolve_from(link, file_details.link_target(link))
 }
 
 // Returns what the text means in the folder that holds this path.
-fn beside(path: Path, text: [u8]) -> Path {
+fn resolve_from(path: Path, text: [u8]) -> Path {
   name = system.decode_file_name(text)
-  system.any_path(if name.starts_with("/") { name } else { "{folder_of(path).display()}/{name}" })
+  system.any_path(
+    if name.starts_with("/") { name } else { "{parent_or_dot(path).display()}/{name}" }
+  )
 }
 
-pub fn folder_of(path: Path) -> Path { path.parent() else "." }
+pub fn parent_or_dot(path: Path) -> Path { path.parent() else "." }
 
 // Says whether the path is a link that leads nowhere, or is below one.
 pub fn dangles(path: Path) -> Bool {
@@ -40,7 +43,7 @@ pub fn is_standard_stream(path: Path) -> Bool {
   for _ in 0..=max_links {
     if place.name() is some(name)
         and "{name}" is "1" | "2"
-        and is_descriptor_folder(folder_of(place)) {
+        and is_descriptor_folder(parent_or_dot(place)) {
       return true
     }
 

@@ -11,26 +11,26 @@ pub fn overlaps(source: Source, source_path: Path, destination: Path) -> Bool {
     return true
   }
 
-  top = look(destination) else return false
+  top = stat_if_reachable(destination) else return false
   folders_from(source_path).any(stat => stat.is_same_file(top))
 }
 
 // Returns the path itself, or else the place below which it would be made.
 fn nearest_existing(path: Path) -> Path {
   var place = path, followed = 0
-  while look(place) is none {
+  while stat_if_reachable(place) is none {
     if place.name() is none { fail io.error(place, :missing) }  // It ends in . or ..
     target = links.follow(place) catch io.Error { reason: :denied, .. } { none }
     if target is not none { followed += 1 }
     if followed > links.max_links { fail io.error(path, :invalid) }
-    place = target else links.folder_of(place)
+    place = target else links.parent_or_dot(place)
   }
 
   place
 }
 
 // Nothing can be written at a path that's out of reach, so it counts as missing.
-fn look(path: Path) -> io.Stat? {
+fn stat_if_reachable(path: Path) -> io.Stat? {
   io.stat(path) catch io.Error { reason: :denied | :not_folder, .. } { none }
 }
 

@@ -7,7 +7,7 @@ import ./ledger { Refusal }
 
 // Each path here is within the library, such as acme/wall.ies.
 pub data File { path: Text, contents: List<u8> }
-pub data Lamp { fixture: Fixture, bytes: Size, tilt: File? }
+pub data Lamp { fixture: Fixture, file_size: Size, tilt: File? }
 
 // A lamp, or else a folder that couldn't be entered because of `problem`.
 pub data Entry { path: Text, problem: io.Error? = none }
@@ -68,7 +68,7 @@ pub fn Source.read(self, entry: Entry) -> Lamp {
   claim if succeeds and result.fixture.header.tilt is not :in_file(_) { result.tilt is none }
   claim if succeeds and result.fixture.header.tilt is :in_file(name) {
     result.tilt is some(file)
-      and file.path == beside(entry.path, name)
+      and file.path == tilt_path(entry.path, name)
       and any io.Folder.read(_, path) returned held { path == file.path and held == file.contents }
   }
 
@@ -85,7 +85,7 @@ pub fn Source.read(self, entry: Entry) -> Lamp {
   }
 
   tilt = if fixture.header.tilt is :in_file(name) { @read_tilt(entry.path, name) } else { none }
-  Lamp { fixture, bytes: contents.size, tilt }
+  Lamp { fixture, file_size: contents.size, tilt }
 }
 
 fn Source.read_tilt(self, lamp: Str, name: [u8]) -> File {
@@ -101,7 +101,7 @@ fn Source.read_tilt(self, lamp: Str, name: [u8]) -> File {
     fail Refusal { status: :no_tilt, reason: "its tilt file is named like an unfinished save" }
   }
 
-  path = beside(lamp, name)
+  path = tilt_path(lamp, name)
   contents = @folder.read(path) catch e {
     fail Refusal { status: :no_tilt, reason: "can't read its tilt file {e}" }
   }
@@ -110,10 +110,10 @@ fn Source.read_tilt(self, lamp: Str, name: [u8]) -> File {
 }
 
 // Returns the path of the file with this name in the lamp's folder.
-fn beside(lamp: Str, name: [u8]) -> Text {
-  (folder, file) = (folder_of(lamp), system.decode_file_name(name))
+fn tilt_path(lamp: Str, name: [u8]) -> Text {
+  (folder, file) = (folder_in_library(lamp), system.decode_file_name(name))
   if folder.is_empty() { file } else { "{folder}/{file}" }
 }
 
-// The library's top is "".
-pub fn folder_of(path: Str) -> Str { path[..path.find_last('/') else 0] }
+// Returns the folder that holds this path, which is "" at the library's top.
+pub fn folder_in_library(path: Str) -> Str { path[..path.find_last('/') else 0] }
