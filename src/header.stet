@@ -143,8 +143,10 @@ fn read_multiplier(word: Word) -> Multiplier {
 
 // A multiplier is written out as it was spelled, so 1000000.0000000001 has to count as too large.
 fn rounds_down_to_a_million(word: Word) -> Bool {
-  digits = word.text.lower_ascii().cut('e').0.filter(byte => byte is '1'..='9')
-  word.amount() == 1_000_000 and digits.size > 1 and digits[0] == '1'
+  // Wherever its point is, a number this near a million has the digits 999... if it's below, and
+  // 1000... otherwise. So it's above just if its first nonzero digit is 1, and another follows.
+  nonzero = word.text.lower_ascii().cut('e').0.filter(byte => byte is '1'..='9')
+  word.amount() == 1_000_000 and nonzero.size > 1 and nonzero[0] == '1'
 }
 
 fn read_count(word: Word, what: Str) -> Count {

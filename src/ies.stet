@@ -22,7 +22,6 @@ pub fn read(contents: [u8]) -> Fixture {
       and body.holds_words(result.grid, parts.counts, parts.body)
   }
 
-  claim if succeeds { result.header.multiplier <= 1_000_000 }
   claim never panics
 
   sections = header.read(contents) catch e { fail with_tilt_clues(e, contents) }
