@@ -128,8 +128,8 @@ These things are only tested, with made-up lamps and no manufacturer's files:
 - The total light and the widths agree with lamps worked by hand, and with a separate, plain renderer.
 - The best symmetry is chosen, and no single further angle could go, unless the search stops at its
   limit of 50 rounds. The file isn't always the smallest possible.
-- Bytes and options reach the proved code unchanged, and its results reach the output. The reports,
-  statuses and explanations are right, and `library` finds every lamp.
+- Bytes and options reach the proved code unchanged, and its results reach the output. The reports
+  and statuses are right, wrong counts are explained, and `library` finds every lamp.
 - An input under another name, a tidy file, a standard stream and an overlap are recognized, and
   SOURCE stays unchanged. No test makes a mount.
 - A kill, a power cut, a failing disk or a second run leaves each saved lamp whole.
